@@ -1,0 +1,64 @@
+// The chance that a two-stage sample includes at least one of a household's camps.
+//
+// The chances of the camps can't be added up, since one sample may include several of them. Nor are
+// they independent, since a place that's drawn leaves less room for the others. So this works out
+// the chance of missing them all.
+import big { Integer }
+import ./fraction { Fraction }
+
+// A draw of `drawn` places out of `size`, in which every choice is equally likely.
+pub data Draw { size: Size, drawn: Size } where drawn <= size
+
+// A district in which the household can be found, at `camps` of its sites.
+pub data DistrictCamps { sites: Draw, camps: Size } where camps <= sites.size
+
+// A stratum in which the household can be found, in the `used` districts.
+pub data StratumCamps { districts: Draw, used: List<DistrictCamps> }
+  where used.size <= districts.size
+
+// Returns the chance that the sample reaches the household at least once, in lowest terms.
+pub fn inclusion_chance(strata: [StratumCamps]) -> Fraction {
+  var miss = Fraction.whole(1)
+  for stratum in strata { miss = miss.times(stratum_miss_chance(stratum)) }
+  miss.complement().reduced()
+}
+
+// Returns the chance that none of the camps is drawn, given that their district is.
+fn district_miss_chance(district: DistrictCamps) -> Fraction {
+  Draw { size, drawn } = district.sites
+  var top = Integer.from_int(1), bottom = Integer.from_int(1)
+
+  // Each camp in turn has to be one of the sites that are left undrawn.
+  for camp in 0..district.camps {
+    top = top.mul_int(size - drawn - camp)
+    bottom = bottom.mul_int(size - camp)
+  }
+
+  Fraction(top, bottom)
+}
+
+// Returns the chance that none of the camps in the stratum is drawn.
+//
+// This starts from the districts that the household doesn't use, and adds those that it does, one
+// at a time. `tops[taken] / bottom` is the chance of a miss among the districts so far, if `taken`
+// of the stratum's draws go to districts that are still to be added.
+fn stratum_miss_chance(stratum: StratumCamps) -> Fraction {
+  count = stratum.used.size
+  var tops = List.filled(count + 1, Integer.from_int(1)), bottom = Integer.from_int(1)
+  for at, district in stratum.used {
+    size = stratum.districts.size - count + at + 1
+    miss = district_miss_chance(district)
+
+    // The district is either drawn, and then has to miss, or it's passed over.
+    tops = List.filled_by(count - at, taken => {
+      drawn = stratum.districts.drawn - taken
+      if_drawn = tops[taken + 1].mul(miss.numerator).mul_int(drawn)
+      if_passed = tops[taken].mul(miss.denominator).mul_int(size - drawn)
+      if_drawn.add(if_passed)
+    })
+
+    bottom = bottom.mul(miss.denominator).mul_int(size)
+  }
+
+  Fraction(tops[0], bottom)
+}
