@@ -1,0 +1,56 @@
+// An input file as rows of cells, with errors that name the file and the line.
+import csv
+import unicode
+
+pub data BadInput { file: Text, line: Size, problem: Text }
+
+pub data Row { line: Size, cells: List<Text> }
+
+// Every row has a cell for each heading. Headings are in lower case, and nothing has spaces
+// around it.
+pub type Sheet { file: Text, pub readonly headings: List<Text>, pub readonly rows: List<Row> }
+
+pub fn Sheet.parse(file: Str, text: Str) -> Sheet {
+  parse_csv(file, text) catch e {
+    fail BadInput { file, line: e.line, problem: "{e.kind.message()}" }
+  }
+}
+
+fn parse_csv(file: Str, text: Str) -> Sheet {
+  var reader = csv.named_reader(text, csv.guess_separator(text)), rows = List<Row>()
+  reader.rename_columns(heading => unicode.lower(unicode.trim(heading)))
+  while reader.next() {
+    cells: List<Text> = reader.row.map(cell => copy unicode.trim(cell))
+
+    // A spreadsheet saves a blank row as a line of separators.
+    if cells.any(cell => not cell.is_empty()) { rows.push(Row { line: reader.line, cells }) }
+  }
+
+  Sheet { file, headings: reader.names, rows }
+}
+
+pub fn Sheet.error(self, line: Size, problem: Str) -> BadInput {
+  BadInput { file: @file, line, problem }
+}
+
+pub fn Sheet.column(self, heading: Str) -> Size {
+  @headings.find_where(each => each == heading)
+    else fail @error(1, "there's no column called {heading}")
+}
+
+// Returns a cell that names something, and so can't be blank.
+pub fn Sheet.name(self, row: Row, column: Size) -> Text {
+  if row.cells[column].is_empty() { fail @error(row.line, "{@headings[column]} is blank") }
+  row.cells[column]
+}
+
+// Returns a cell that counts something. A blank isn't taken for 0, since it may mean "not known".
+pub fn Sheet.count(self, row: Row, column: Size) -> Size {
+  cell = @name(row, column)
+  if not cell.bytes.all(byte => byte.is_digit()) {
+    fail @error(row.line, "{@headings[column]} must be a whole number, 0 or more, but is {cell}")
+  }
+
+  if cell.to_int() is some(number) and Size.of(number) is some(count) { return count }
+  fail @error(row.line, "{@headings[column]} is too large")
+}
