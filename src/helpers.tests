@@ -1,0 +1,14 @@
+// Builds inputs from their rows, which are separated by spaces.
+import ./frame { Frame }
+import ./sheet { Sheet }
+
+pub fn sheet_of(file: Str, header: Str, rows: Str) -> Sheet {
+  Sheet.parse(file, "{header}\n{rows.replace(" ", "\n")}")
+}
+
+pub fn frame_of(plan: Str, sites: Str) -> Frame {
+  Frame.read(
+    sheet_of("plan", "stratum,districts_drawn,district,sites_drawn", plan),
+    sheet_of("sites", "site,district", sites),
+  )
+}
