@@ -1,4 +1,5 @@
 // Builds inputs from their rows, which are separated by spaces.
+import ./camps { Camps }
 import ./frame { Frame }
 import ./sheet { Sheet }
 
@@ -12,3 +13,5 @@ pub fn frame_of(plan: Str, sites: Str) -> Frame {
     sheet_of("sites", "site,district", sites),
   )
 }
+
+pub fn camps_of(rows: Str) -> Camps { Camps.read(sheet_of("camps", "household,site", rows)) }
