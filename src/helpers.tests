@@ -1,6 +1,7 @@
 // Builds inputs from their rows, which are separated by spaces.
 import ./camps { Camps }
 import ./frame { Frame }
+import ./interviews { Interviews }
 import ./sheet { Sheet }
 
 pub fn sheet_of(file: Str, header: Str, rows: Str) -> Sheet {
@@ -15,3 +16,7 @@ pub fn frame_of(plan: Str, sites: Str) -> Frame {
 }
 
 pub fn camps_of(rows: Str) -> Camps { Camps.read(sheet_of("camps", "household,site", rows)) }
+
+pub fn interviews_of(header: Str, rows: Str) -> Interviews {
+  Interviews.read(sheet_of("interviews", header, rows))
+}
