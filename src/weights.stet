@@ -1,0 +1,75 @@
+// Gives each household one weight, however often it was interviewed.
+import ./camps { Camps }
+import ./chance { StratumCamps, all_samples, inclusion_chance, missing_samples }
+import ./flags { Flag }
+import ./fraction { Fraction }
+import ./frame { Frame }
+import ./interviews { Interview }
+
+pub type Weighting { pub readonly chance: Fraction, pub readonly weight: Fraction }
+  claim 0 < @chance.numerator.value() <= @chance.denominator.value()
+  // The weight is exactly the reciprocal of the chance.
+  claim @weight.numerator == @chance.denominator and @weight.denominator == @chance.numerator
+
+// A repeat holds the position of the interview at which its household is counted.
+pub type Outcome = counted(Weighting) | repeat(Size) | flagged(Flag)
+
+// Returns each interview's outcome. A household is counted at its first interview with no flag.
+pub fn weigh(frame: Frame, camps: Camps, interviews: [Interview], flags: [Flag?]) -> List<Outcome> {
+  require flags.size == interviews.size
+  claim result.size == interviews.size
+
+  // The flagged interviews, and no others, are set aside.
+  claim every at, outcome in result { (outcome is :flagged(_)) == (flags[at] is not none) }
+
+  // No household is counted twice.
+  claim every later in 0..result.size {
+    every earlier in 0..later {
+      if result[earlier] is :counted(_) and result[later] is :counted(_) {
+        interviews[earlier].household != interviews[later].household
+      }
+    }
+  }
+
+  // No household is left out by being taken for a repeat.
+  claim every at, outcome in result {
+    if outcome is :repeat(first) {
+      first < at
+        and result[first] is :counted(_)
+        and interviews[first].household == interviews[at].household
+    }
+  }
+
+  var outcomes = List<Outcome>(), counted_at = Map<Text, Size>()
+  for at, interview in interviews {
+    invariant every household, first in counted_at {
+      first < at and outcomes[first] is :counted(_) and interviews[first].household == household
+    }
+
+    invariant every done, outcome in outcomes {
+      if outcome is :counted(_) { counted_at.get(interviews[done].household) == done }
+    }
+
+    if flags[at] is some(flag) {
+      outcomes.push(:flagged(flag))
+    } else if counted_at.get(interview.household) is some(first) {
+      outcomes.push(:repeat(first))
+    } else {
+      counted_at[interview.household] = at
+      outcomes.push(:counted(Weighting(camps.by_stratum(interview.household, frame))))
+    }
+  }
+
+  outcomes
+}
+
+fn Weighting.new(strata: [StratumCamps]) -> Weighting {
+  claim result.chance.equals(all_samples(strata) - missing_samples(strata), all_samples(strata))
+
+  chance = inclusion_chance(strata)
+  if chance.numerator.is_zero() {
+    panic("an interview with no flag is at a camp that can be drawn")
+  }
+
+  Weighting { chance, weight: chance.reciprocal() }
+}
