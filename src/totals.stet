@@ -1,0 +1,75 @@
+// Estimates for the whole population, which are exact until they're printed.
+part proofs/totals
+
+import big { Integer }
+import ./fraction { Fraction }
+import ./interviews { Interviews }
+import ./weights { Outcome }
+
+// `sampled` is the plain total of the counted households, and `estimate` is the weighted one.
+pub data Total { quantity: Text, sampled: Integer, estimate: Fraction }
+
+// Returns the number of households, and then the total of each kind of livestock.
+pub fn totals(interviews: Interviews, outcomes: [Outcome]) -> List<Total> {
+  var all: List<Total> = [total("households", outcomes, List.filled(outcomes.size, 1))]
+  for kind, name in interviews.livestock {
+    all.push(total(name, outcomes, interviews.all.map(interview => interview.herd[kind])))
+  }
+
+  all
+}
+
+fn total(quantity: Str, outcomes: [Outcome], amounts: [Size]) -> Total {
+  require amounts.size == outcomes.size
+  claim result.estimate.equals(sum_top(outcomes, amounts), sum_bottom(outcomes))
+
+  var sampled = Integer.from_int(0)
+  for at, outcome in outcomes {
+    if outcome is :counted(_) { sampled = sampled.add_int(amounts[at]) }
+  }
+
+  Total { quantity, sampled, estimate: weighted_sum(outcomes, amounts) }
+}
+
+// Adds up each counted interview's amount times its weight.
+//
+// The sum's denominator grows with each household, so adding one at a time would take quadratic
+// time. Adding halves leaves only a few multiplications of long numbers.
+fn weighted_sum(outcomes: [Outcome], amounts: [Size]) -> Fraction {
+  require amounts.size == outcomes.size
+  claim result.numerator.value() == sum_top(outcomes, amounts)
+  claim result.denominator.value() == sum_bottom(outcomes)
+
+  if outcomes.size > 1 {
+    half = outcomes.size / 2
+    proof sum_splits(outcomes, amounts, half)
+    return weighted_sum(outcomes[..half], amounts[..half])
+      .plus(weighted_sum(outcomes[half..], amounts[half..]))
+  }
+
+  [:counted(weighting)] = outcomes else return Fraction.whole(0)
+  weighting.weight.times(Fraction.whole(amounts[0]))
+}
+
+// These two are the sum as it's done by hand. Each counted interview in turn adds its amount
+// divided by its chance, and any other interview adds nothing.
+spec fn sum_top(outcomes: [Outcome], amounts: [Size]) -> Int {
+  require amounts.size == outcomes.size
+
+  if outcomes.is_empty() { return 0 }
+  last = outcomes.size - 1
+  top = sum_top(outcomes[..last], amounts[..last])
+  :counted(weighting) = outcomes[last] else return top
+  top * weighting.chance.numerator.value()
+    + amounts[last] * weighting.chance.denominator.value() * sum_bottom(outcomes[..last])
+}
+
+spec fn sum_bottom(outcomes: [Outcome]) -> Int {
+  claim result > 0
+
+  if outcomes.is_empty() { return 1 }
+  last = outcomes.size - 1
+  bottom = sum_bottom(outcomes[..last])
+  :counted(weighting) = outcomes[last] else return bottom
+  bottom * weighting.chance.numerator.value()
+}
