@@ -1,0 +1,107 @@
+// These tests run the real main on a simulated machine, with the files in example/.
+import server/scenarios { CommandResult, run_command, start_command, write_file }
+
+const plan: [u8] = embed "../example/plan.csv"
+const sites: [u8] = embed "../example/sites.csv"
+const camps: [u8] = embed "../example/camps.csv"
+const interviews: [u8] = embed "../example/interviews.csv"
+const inputs = "--plan plan --sites sites --camps camps --interviews interviews"
+const one_flagged = "survey-weights: 1 interview flagged and given no weight\n"
+const weights_header = "household,site,status,chance,weight,chance_decimal,weight_decimal,note"
+
+fn with_example(scene: fn()) {
+  scenarios.run(
+    main,
+    autostart: false,
+    files: [("plan", plan), ("sites", sites), ("camps", camps), ("interviews", interviews)],
+    scene,
+  )
+}
+
+test "the example's weights, as CSV" with scenarios {
+  stdout = """
+    {weights_header}
+    Bat,T1,counted,5/9,9/5,0.5555555556,1.800000,
+    Bat,T2,repeat,,,,,counted on line 2
+    Dorj,T2,counted,1/3,3,0.3333333333,3.000000,
+    Tuya,C1,counted,1/2,2,0.5000000000,2.000000,
+    Saran,O1,counted,4/9,9/4,0.4444444444,2.250000,
+    Bold,X9,flagged,,,,,the site isn't on the list of sites
+
+    """
+  with_example(() => {
+    expect run_command("{inputs} --csv weights")
+      == CommandResult { exit_code: 1, stdout, stderr: one_flagged }
+  })
+}
+
+test "the example's totals, as CSV" with scenarios {
+  stdout = """
+    total,sampled,weighted
+    households,4,9.05
+    sheep,740,1593.00
+    goats,315,672.00
+    horses,45,94.60
+
+    """
+  with_example(() => {
+    expect run_command("{inputs} --csv totals")
+      == CommandResult { exit_code: 1, stdout, stderr: one_flagged }
+  })
+}
+
+test "a survey with nothing amiss prints both tables, and exits with 0" with scenarios {
+  stdout = """
+    household  site  status   chance  weight  chance_decimal  weight_decimal  note
+    Bat        T2    counted  5/9     9/5       0.5555555556        1.800000
+    Bat        T1    repeat                                                   counted on line 2
+
+    total       sampled  weighted
+    households        1      1.80
+    ямаа             10     18.00
+
+    """
+  with_example(() => {
+    write_file("interviews", "household,site,Ямаа\nBat,T2,10\nBat,T1,10\n")
+    expect run_command(inputs) == CommandResult { stdout }
+  })
+}
+
+test "an unlisted camp, and herds that differ, are pointed out" with scenarios {
+  stdout = """
+    {weights_header}
+    Bat,T1,counted,5/9,9/5,0.5555555556,1.800000,unlisted camps add no chance: t3; T9
+    Bat,T2,repeat,,,,,counted on line 2 with different livestock
+
+    """
+  stderr = "survey-weights: 1 interview with a camp that isn't on the list of sites; "
+    + "1 interview repeated with different livestock\n"
+  with_example(() => {
+    write_file("camps", "household,site\nBat,T1\nBat,t3\nBat,T2\nBat,T9\n")
+    write_file("interviews", "household,site,sheep\nBat,T1,10\nBat,T2,11\n")
+    expect run_command("{inputs} --csv weights") == CommandResult { exit_code: 1, stdout, stderr }
+  })
+}
+
+fn refusal(message: Str) -> CommandResult {
+  CommandResult { exit_code: 2, stderr: "survey-weights: {message}\n" }
+}
+
+test "input that can't be used gives no results" with scenarios {
+  with_example(() => {
+    expect run_command("--plan plan").exit_code == 2
+    expect run_command("{inputs} --plan plan").exit_code == 2
+    expect run_command(inputs.replace("--camps camps", "--camps gone"))
+      == refusal("gone: no such file or folder")
+    write_file("interviews", "household,site,sheep\nBat,T1,10\nDorj,T2,\n")
+    expect run_command(inputs) == refusal("interviews:3: sheep is blank")
+  })
+}
+
+test "output that's lost is reported" with scenarios {
+  with_example(() => {
+    process = start_command(inputs)
+    process.close_output()
+    expect process.wait_for_exit(1m) == 3
+  })
+}

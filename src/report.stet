@@ -1,0 +1,88 @@
+// Lays out the results, as tables to read or as CSV.
+import csv
+import unicode
+import ./survey { Survey, Warning }
+import ./totals { totals }
+
+const chance_places = 10
+const weight_places = 6
+const total_places = 2
+
+// A table's headings, and then its rows.
+type Rows = List<List<Text>>
+
+pub fn tables(survey: Survey) -> Text {
+  weights =
+    unicode.format_table(weight_rows(survey), [:left, :left, :left, :left, :left, :right, :right])
+  weights + "\n" + unicode.format_table(total_rows(survey), [:left, :right, :right])
+}
+
+pub fn weights_csv(survey: Survey) -> Text { to_csv(weight_rows(survey)) }
+pub fn totals_csv(survey: Survey) -> Text { to_csv(total_rows(survey)) }
+
+// Returns a line for each kind of warning that any interview has.
+pub fn warnings(survey: Survey) -> List<Text> {
+  var counts = Map<Warning, Int>()
+  for at in 0..survey.outcomes.size {
+    if survey.warning(at) is some(warning) { counts.increment(warning) }
+  }
+
+  counts.map((warning, count) => "{count.with_noun("interview", "interviews")} {warning.summary}")
+}
+
+fn to_csv(rows: Rows) -> Text {
+  var writer = csv.Writer.for_programs(',', line_ending: :lf)
+  for row in rows { writer.write_row(row) }
+  writer.take_text()
+}
+
+// Only a counted interview shows a weight, so that adding up the column counts nobody twice.
+fn weight_rows(survey: Survey) -> Rows {
+  var rows: Rows = [
+    ["household", "site", "status", "chance", "weight", "chance_decimal", "weight_decimal", "note"],
+  ]
+  for at, interview in survey.interviews.all {
+    result: List<Text> = match survey.outcomes[at] {
+      :counted(weighting) => [
+        "counted",
+        weighting.chance.exact_text(),
+        weighting.weight.exact_text(),
+        weighting.chance.to_fixed(chance_places),
+        weighting.weight.to_fixed(weight_places),
+      ]
+      :repeat(_) => ["repeat", "", "", "", ""]
+      :flagged(_) => ["flagged", "", "", "", ""]
+    }
+
+    rows.push([interview.household, interview.site] + result + [note(survey, at)])
+  }
+
+  rows
+}
+
+fn note(survey: Survey, at: Size) -> Text {
+  match survey.outcomes[at] {
+    :counted(_) => {
+      unlisted = survey.camps.unlisted(survey.interviews.all[at].household, survey.frame)
+      if unlisted.is_empty() { "" } else { "unlisted camps add no chance: {unlisted.join("; ")}" }
+    }
+    :repeat(first) => {
+      counted = "counted on line {survey.interviews.all[first].line}"
+      if survey.warning(at) == :herds_differ {
+        "{counted} with different livestock"
+      } else {
+        counted
+      }
+    }
+    :flagged(flag) => flag.reason()
+  }
+}
+
+fn total_rows(survey: Survey) -> Rows {
+  var rows: Rows = [["total", "sampled", "weighted"]]
+  for total in totals(survey.interviews, survey.outcomes) {
+    rows.push([total.quantity, "{total.sampled}", total.estimate.to_fixed(total_places)])
+  }
+
+  rows
+}
