@@ -1,0 +1,201 @@
+// Checks the rules against a model that lists every sample of a small country, one by one.
+import random
+import ./fraction { Fraction }
+import ./helpers { sheet_of }
+import ./totals { totals }
+
+const stratum_count = 2
+const district_count = 4
+const household_count = 3
+
+// A district has up to three sites, and site `s` is in district `s / 3`. Sets of sites and of
+// districts are masks of bits.
+const site_count = 3 * district_count
+
+data ModelDistrict { stratum: Int, sites: Int, sites_drawn: Int }
+data Household { camps: Int, sheep: Int }
+
+data Country {
+  districts_drawn: List<Int>,
+  districts: List<ModelDistrict>,
+  households: List<Household>,
+}
+
+// A sample's chance is in proportion to its `share`.
+data Sample { sites: Int, share: Int }
+data Visit { household: Int, site: Int }
+
+fn has(mask: Int, bit: Int) -> Bool { (mask >> bit) % 2 == 1 }
+
+fn members(mask: Int) -> List<Int> {
+  List.filled_by(site_count, bit => bit).filter(bit => has(mask, bit))
+}
+
+fn subsets(mask: Int, size: Int) -> List<Int> {
+  var found: List<Int> = [0]
+  for bit in members(mask) { found += found.map(subset => subset | (1 << bit)) }
+  found.filter(subset => members(subset).size == size)
+}
+
+// Returns how many of `size` places to draw, which is seldom none.
+fn some_of(size: Int, edit rng: random.Rng) -> Int {
+  if size == 0 or rng.below(8) == 0 { 0 } else { 1 + rng.below(size) }
+}
+
+fn Country.new(edit rng: random.Rng) -> Country {
+  var country = Country { districts_drawn: [], districts: [], households: [] }
+  for district in 0..district_count {
+    size = some_of(3, edit rng)
+    country.districts.push(ModelDistrict {
+      stratum: if rng.below(4) == 0 { 1 } else { 0 },
+      sites: ((1 << size) - 1) << (3 * district),
+      sites_drawn: some_of(size, edit rng),
+    })
+  }
+
+  for stratum in 0..stratum_count {
+    size = country.districts.count(district => district.stratum == stratum)
+    country.districts_drawn.push(some_of(size, edit rng))
+  }
+
+  // Some of these camps aren't on the list of sites.
+  for _ in 0..household_count {
+    camps = rng.below(1 << site_count) & rng.below(1 << site_count)
+    country.households.push(Household { camps, sheep: rng.below(500) })
+  }
+
+  country
+}
+
+fn Country.samples(self) -> List<Sample> {
+  var all = List<Sample>()
+  for drawn in 0..1 << district_count {
+    var per_stratum = List.filled(stratum_count, 0)
+    for district in members(drawn) { per_stratum[@districts[district].stratum] += 1 }
+    if per_stratum != @districts_drawn { continue }
+
+    // Each set of districts gets the same share, and its samples of sites split that evenly. A
+    // district has 1, 2 or 3 of those, so a power of 6 leaves no remainder.
+    var samples: List<Sample> = [Sample { sites: 0, share: 6.pow(district_count) }]
+    for district in members(drawn) {
+      options = subsets(@districts[district].sites, @districts[district].sites_drawn)
+      samples = samples.flat_map(sample => options.map(sites => Sample {
+        sites: sample.sites | sites,
+        share: sample.share / options.size,
+      }))
+    }
+
+    all.append(samples)
+  }
+
+  all
+}
+
+fn share_reaching(samples: [Sample], camps: Int) -> Int {
+  samples.filter(sample => (sample.sites & camps) != 0).sum(sample => sample.share)
+}
+
+// Returns the interviews that a sample produces, which is one at each camp that it includes.
+fn Country.visits(self, sample: Sample) -> List<Visit> {
+  var visits = List<Visit>()
+  for household, each in @households {
+    for site in members(each.camps & sample.sites) { visits.push(Visit { household, site }) }
+  }
+
+  visits
+}
+
+fn Country.could_produce(self, samples: [Sample], visits: [Visit]) -> Bool {
+  samples.any(
+    sample => visits.all(
+      visit => has(sample.sites & @households[visit.household].camps, visit.site)
+    )
+  )
+}
+
+fn Country.survey(self, visits: [Visit]) -> Survey {
+  var plan = "", sites = "", camps = ""
+  for at, district in @districts {
+    plan += "r{district.stratum},{@districts_drawn[district.stratum]},d{at},{district.sites_drawn} "
+    for site in members(district.sites) { sites += "s{site},d{at} " }
+  }
+
+  for at, household in @households {
+    for site in members(household.camps) { camps += "h{at},s{site} " }
+  }
+
+  interviews =
+    visits.map(visit => "h{visit.household},s{visit.site},{@households[visit.household].sheep}")
+  Survey.read(
+    sheet_of("plan", "stratum,districts_drawn,district,sites_drawn", plan),
+    sheet_of("sites", "site,district", sites),
+    sheet_of("camps", "household,site", camps),
+    sheet_of("interviews", "household,site,sheep", interviews.join(" ")),
+  )
+}
+
+test "every sample is accepted, and each chance is the share that reach the household" (seed: u64) {
+  var rng = random.new(seed)
+  country = Country(edit rng)
+  samples = country.samples()
+  whole = samples.sum(sample => sample.share)
+  for sample in samples {
+    visits = country.visits(sample)
+    for at, outcome in country.survey(visits).outcomes {
+      household = visits[at].household
+      if visits[..at].any(earlier => earlier.household == household) {
+        expect outcome is :repeat(_)
+        continue
+      }
+
+      :counted(weighting) = outcome else panic("a household that was reached isn't counted")
+      reaching = share_reaching(samples, country.households[household].camps)
+      expect weighting.chance.numerator.mul_int(whole)
+        == weighting.chance.denominator.mul_int(reaching)
+    }
+  }
+}
+
+test "averaged over every sample, the totals are the true ones" (seed: u64) {
+  var rng = random.new(seed)
+  country = Country(edit rng)
+  samples = country.samples()
+  var households = Fraction.whole(0), sheep = Fraction.whole(0)
+  for sample in samples {
+    survey = country.survey(country.visits(sample))
+    estimates = totals(survey.interviews, survey.outcomes)
+    households =
+      households.plus(estimates[0].estimate.times(Fraction.whole(sample.share))).reduced()
+    sheep = sheep.plus(estimates[1].estimate.times(Fraction.whole(sample.share))).reduced()
+  }
+
+  whole = samples.sum(sample => sample.share)
+  reachable = country.households.filter(household => share_reaching(samples, household.camps) > 0)
+  expect households == Fraction.whole(whole * reachable.size)
+  expect sheep == Fraction.whole(whole * reachable.sum(household => household.sheep))
+}
+
+test "one sample could have produced all the interviews that aren't flagged" (seed: u64) {
+  var rng = random.new(seed)
+  country = Country(edit rng)
+  samples = country.samples()
+
+  // These are mostly at the household's camps, but take no notice of the plan.
+  var visits = List<Visit>(), accepted = List<Visit>()
+  for household, each in country.households {
+    for site in 0..site_count {
+      if rng.below(if has(each.camps, site) { 2 } else { 20 }) == 0 {
+        visits.push(Visit { household, site })
+      }
+    }
+  }
+
+  rng.shuffle(edit visits)
+  for at, outcome in country.survey(visits).outcomes {
+    if outcome is not :flagged(_) { accepted.push(visits[at]) }
+  }
+
+  expect country.could_produce(samples, accepted)
+  possible_alone = visits.filter(visit => country.could_produce(samples, [visit]))
+  if country.could_produce(samples, possible_alone) { expect accepted == possible_alone }
+}
