@@ -1,0 +1,123 @@
+#!/usr/bin/env python3
+"""Runs the built program, $PROGRAM, on a survey of a whole country, in an empty folder.
+
+The chances are checked by another method than the program's: a sum over each set of the
+household's districts that might be drawn. An argument sets the number of households.
+"""
+import csv
+import io
+import os
+import random
+import subprocess
+import sys
+import time
+from collections import Counter
+from decimal import Decimal, getcontext
+from fractions import Fraction
+from itertools import combinations
+from math import comb, prod
+
+HOUSEHOLDS = int(sys.argv[1]) if len(sys.argv) > 1 else 20_000
+STRATA, DISTRICTS, DISTRICTS_DRAWN = 21, 16, 6
+LIVESTOCK = ["sheep", "goats", "cattle", "horses", "camels"]
+
+rng = random.Random(1)
+getcontext().prec = 60
+
+# A district is (stratum, number), and a site is (stratum, number, number).
+districts = [(stratum, n) for stratum in range(STRATA) for n in range(DISTRICTS)]
+size = {district: rng.randint(300, 1200) for district in districts}
+drawn = {district: rng.randint(30, 90) for district in districts}
+sample = [
+    (stratum, n, site)
+    for stratum in range(STRATA)
+    for n in rng.sample(range(DISTRICTS), DISTRICTS_DRAWN)
+    for site in rng.sample(range(size[stratum, n]), drawn[stratum, n])
+]
+
+
+def camps_around(site):
+    camps = {site}
+    for _ in range(rng.randint(0, 5)):
+        neighbor = (site[0], rng.randrange(DISTRICTS))
+        district = rng.choices([site[:2], neighbor, rng.choice(districts)], [6, 3, 1])[0]
+        camps.add((*district, rng.randrange(size[district])))
+    return sorted(camps)
+
+
+def chance(camps):
+    counts = Counter(camp[:2] for camp in camps)
+    miss = Fraction(1)
+    for stratum in {district[0] for district in counts}:
+        misses = [
+            Fraction(comb(size[d] - count, drawn[d]), comb(size[d], drawn[d]))
+            for d, count in counts.items()
+            if d[0] == stratum
+        ]
+        miss *= sum(
+            prod(chosen) * comb(DISTRICTS - len(misses), DISTRICTS_DRAWN - n)
+            for n in range(len(misses) + 1)
+            for chosen in combinations(misses, n)
+        ) / Fraction(comb(DISTRICTS, DISTRICTS_DRAWN))
+    return 1 - miss
+
+
+def name(place):
+    return "-".join(map(str, place))
+
+
+def write(path, header, rows):
+    with open(path, "w", newline="") as file:
+        csv.writer(file).writerows([header, *rows])
+
+
+def run(table):
+    files = [f"--{each}={each}.csv" for each in ["plan", "sites", "camps", "interviews"]]
+    start = time.monotonic()
+    output = subprocess.check_output([os.environ["PROGRAM"], *files, "--csv", table], text=True)
+    print(f"{table}: {time.monotonic() - start:.1f} s")
+    return list(csv.DictReader(io.StringIO(output)))
+
+
+camps = [camps_around(rng.choice(sample)) for _ in range(HOUSEHOLDS)]
+herds = [[rng.randrange(900) for _ in LIVESTOCK] for _ in camps]
+sampled = set(sample)
+interviews = [(h, site) for h, sites in enumerate(camps) for site in sites if site in sampled]
+rng.shuffle(interviews)
+
+write(
+    "plan.csv",
+    ["stratum", "districts_drawn", "district", "sites_drawn"],
+    [(d[0], DISTRICTS_DRAWN, name(d), drawn[d]) for d in districts],
+)
+write(
+    "sites.csv",
+    ["site", "district"],
+    [(name((*d, n)), name(d)) for d in districts for n in range(size[d])],
+)
+write("camps.csv", ["household", "site"], [(h, name(s)) for h, c in enumerate(camps) for s in c])
+write(
+    "interviews.csv",
+    ["household", "site", *LIVESTOCK],
+    [(h, name(site), *herds[h]) for h, site in interviews],
+)
+
+chances = [chance(sites) for sites in camps]
+rows = run("weights")
+counted = [row for row in rows if row["status"] == "counted"]
+assert len(rows) == len(interviews) > HOUSEHOLDS
+assert sorted(int(row["household"]) for row in counted) == list(range(HOUSEHOLDS))
+for row in counted:
+    expected = chances[int(row["household"])]
+    assert (row["chance"], row["weight"]) == (str(expected), str(1 / expected)), row
+
+weights = [Decimal(each.denominator) / each.numerator for each in chances]
+columns = [[1] * HOUSEHOLDS, *zip(*herds)]
+assert run("totals") == [
+    {
+        "total": quantity,
+        "sampled": str(sum(amounts)),
+        "weighted": f"{sum(weight * amount for weight, amount in zip(weights, amounts)):.2f}",
+    }
+    for quantity, amounts in zip(["households", *LIVESTOCK], columns)
+]
