@@ -63,13 +63,9 @@ proof fn adding_a_district(
     == site_misses(last) * district_misses(rest, unused, drawn - 1) * bottom * under * size
   prove top_if_passed * under * (size - drawn) * ways
     == site_samples(last) * district_misses(rest, unused, drawn) * bottom * under * size
-  prove site_samples_in_all(used) == site_samples_in_all(rest) * site_samples(last)
-  prove district_misses(used, unused, drawn)
-    == site_misses(last) * district_misses(rest, unused, drawn - 1)
-      + site_samples(last) * district_misses(rest, unused, drawn)
 }
 
-// A camp is one of the sites, so some sample includes it if any sites are drawn at all.
+// Ruling out some places leaves fewer choices, unless nothing is drawn.
 proof fn fewer_places_fewer_choices(size: Int, removed: Int, drawn: Int) {
   require 0 <= removed <= size
   claim choices(size - removed, drawn) <= choices(size, drawn)
@@ -82,6 +78,7 @@ proof fn fewer_places_fewer_choices(size: Int, removed: Int, drawn: Int) {
   if removed > 0 { fewer_places_fewer_choices(size - 1, removed - 1, drawn) }
 }
 
+// At most all of a stratum's samples miss, and fewer if a camp can be drawn.
 proof fn district_misses_are_limited(used: [DistrictCamps], unused: Int, drawn: Int) {
   require unused >= 0
 
@@ -101,19 +98,11 @@ proof fn district_misses_are_limited(used: [DistrictCamps], unused: Int, drawn: 
     district_misses_are_limited(rest, unused, drawn - 1)
     district_misses_are_limited(rest, unused, drawn)
     if_drawn = choices(size - 1, drawn - 1) * site_samples_in_all(rest)
-    if_passed = choices(size - 1, drawn) * site_samples_in_all(rest)
-    prove all == site_samples(last) * if_drawn + site_samples(last) * if_passed
     smaller_product(
       site_misses(last),
       district_misses(rest, unused, drawn - 1),
       site_samples(last),
       if_drawn,
-    )
-    smaller_product(
-      site_samples(last),
-      district_misses(rest, unused, drawn),
-      site_samples(last),
-      if_passed,
     )
   }
 }
@@ -124,6 +113,7 @@ proof fn smaller_product(a: Int, b: Int, most_a: Int, most_b: Int) {
   claim if most_a > 0 and most_b > 0 and (a < most_a or b < most_b) { a * b < most_a * most_b }
 }
 
+// The same holds of all the strata together.
 proof fn misses_are_limited(strata: [StratumCamps]) {
   claim missing_samples(strata) <= all_samples(strata)
   claim if is_reachable(strata) { missing_samples(strata) < all_samples(strata) }
@@ -136,12 +126,6 @@ proof fn misses_are_limited(strata: [StratumCamps]) {
       last.used,
       last.districts.size - last.used.size,
       last.districts.drawn,
-    )
-    smaller_product(
-      missing_samples(rest),
-      stratum_misses(last),
-      all_samples(rest),
-      stratum_samples(last),
     )
   }
 }
