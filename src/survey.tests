@@ -175,14 +175,10 @@ test "averaged over every sample, the totals are the true ones" (seed: u64) {
   expect sheep == Fraction.whole(whole * reachable.sum(household => household.sheep))
 }
 
-test "one sample could have produced all the interviews that aren't flagged" (seed: u64) {
-  var rng = random.new(seed)
-  country = Country(edit rng)
-  samples = country.samples()
-
-  // These are mostly at the household's camps, but take no notice of the plan.
-  var visits = List<Visit>(), accepted = List<Visit>()
-  for household, each in country.households {
+// Returns interviews that are mostly at the household's camps, but take no notice of the plan.
+fn Country.stray_visits(self, edit rng: random.Rng) -> List<Visit> {
+  var visits = List<Visit>()
+  for household, each in @households {
     for site in 0..site_count {
       if rng.below(if has(each.camps, site) { 2 } else { 20 }) == 0 {
         visits.push(Visit { household, site })
@@ -191,11 +187,73 @@ test "one sample could have produced all the interviews that aren't flagged" (se
   }
 
   rng.shuffle(edit visits)
-  for at, outcome in country.survey(visits).outcomes {
-    if outcome is not :flagged(_) { accepted.push(visits[at]) }
+  visits
+}
+
+fn Country.district_of(self, visit: Visit) -> ModelDistrict { @districts[visit.site / 3] }
+
+// Returns the interviews that should have no flag. This only asks which samples there are, and
+// never compares a count with the plan, as the program does.
+fn Country.unflagged(self, samples: [Sample], visits: [Visit]) -> List<Visit> {
+  possible_alone = visits.filter(visit => @could_produce(samples, [visit]))
+  possible_alone.filter(visit => {
+    district = @district_of(visit)
+    in_district = possible_alone.filter(other => has(district.sites, other.site))
+    in_stratum = possible_alone.filter(other => @district_of(other).stratum == district.stratum)
+    @could_produce(samples, in_district)
+      and samples.any(
+        sample => in_stratum.all(other => (sample.sites & @district_of(other).sites) != 0)
+      )
+  })
+}
+
+fn Country.check_flags(self, samples: [Sample], visits: [Visit]) {
+  var accepted = List<Visit>()
+  whole = samples.sum(sample => sample.share)
+  for at, outcome in @survey(visits).outcomes {
+    if outcome is :flagged(_) { continue }
+    household = visits[at].household
+    expect (outcome is :repeat(_)) == accepted.any(earlier => earlier.household == household)
+    accepted.push(visits[at])
+
+    // A camp adds to the chance even if it's in a district whose interviews are flagged.
+    if outcome is :counted(weighting) {
+      reaching = share_reaching(samples, @households[household].camps)
+      expect weighting.weight.numerator.mul_int(reaching)
+        == weighting.weight.denominator.mul_int(whole)
+    }
   }
 
-  expect country.could_produce(samples, accepted)
-  possible_alone = visits.filter(visit => country.could_produce(samples, [visit]))
-  if country.could_produce(samples, possible_alone) { expect accepted == possible_alone }
+  expect accepted == @unflagged(samples, visits)
+  expect @could_produce(samples, accepted)
+  possible_alone = visits.filter(visit => @could_produce(samples, [visit]))
+  if @could_produce(samples, possible_alone) { expect accepted == possible_alone }
+}
+
+test "strays flag just their own district or stratum, and the rest keep their weights" (seed: u64) {
+  var rng = random.new(seed)
+  country = Country(edit rng)
+  country.check_flags(country.samples(), country.stray_visits(edit rng))
+}
+
+// A drawn country seldom breaks the plan in one place while it has sound interviews in another.
+test "the same holds for every set of sites that could be visited in one country" {
+  country = Country {
+    districts_drawn: [2, 1],
+    districts: [
+      ModelDistrict { stratum: 0, sites: 0b111, sites_drawn: 2 },
+      ModelDistrict { stratum: 0, sites: 0b011 << 3, sites_drawn: 1 },
+      ModelDistrict { stratum: 0, sites: 0b001 << 6, sites_drawn: 1 },
+      ModelDistrict { stratum: 1, sites: 0b011 << 9, sites_drawn: 1 },
+    ],
+    households: List.filled_by(site_count, site => Household { camps: 1 << site, sheep: site }),
+  }
+
+  samples = country.samples()
+  listed = country.districts.sum(district => district.sites)
+  for size in 0..=site_count {
+    for visited in subsets(listed, size) {
+      country.check_flags(samples, members(visited).map(site => Visit { household: site, site }))
+    }
+  }
 }
