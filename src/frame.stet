@@ -5,7 +5,26 @@ import ./sheet { Sheet }
 pub data Stratum { name: Text, districts: Draw }
 pub data District { name: Text, sites: Draw, stratum: Stratum }
 
-pub type Frame { districts: Map<Text, District>, district_by_site: Map<Text, Text> }
+pub type Frame {
+  pub readonly districts: Map<Text, District>,
+  pub readonly district_by_site: Map<Text, Text>,
+}
+  claim every _, name in @district_by_site { @districts.has(name) }
+  claim every name, district in @districts { district.name == name }
+  // Each draw is from all the places that there are.
+  claim every name, district in @districts {
+    district.sites.size == @district_by_site.entry_list().count(site => site.value == name)
+  }
+  claim every _, district in @districts {
+    district.stratum.districts.size
+      == @districts.entry_list().count(other => other.value.stratum.name == district.stratum.name)
+  }
+  // A stratum's districts agree on what it draws.
+  claim every _, a in @districts {
+    every _, b in @districts {
+      if a.stratum.name == b.stratum.name { a.stratum == b.stratum }
+    }
+  }
 
 // What the plan says of one district.
 data PlanRow { line: Size, stratum: Text, districts_drawn: Size, sites_drawn: Size }
@@ -14,12 +33,33 @@ data PlanRow { line: Size, stratum: Text, districts_drawn: Size, sites_drawn: Si
 pub fn Frame.read(plan: Sheet, sites: Sheet) -> Frame {
   planned = read_plan(plan)
   district_by_site = read_sites(sites, planned)
-  var stratum_sizes = Map<Text, Size>(), district_sizes = Map<Text, Size>()
-  for _, row in planned { stratum_sizes.get_or_insert(row.stratum, 0) += 1 }
-  for _, district in district_by_site { district_sizes.get_or_insert(district, 0) += 1 }
+  stratum_sizes = count_each(planned.values().map(row => row.stratum))
+  district_sizes = count_each(district_by_site.values())
 
   var districts = Map<Text, District>()
   for name, row in planned {
+    invariant districts.size + _rest.size() == planned.size
+    invariant every at, done in districts.entry_list() {
+      done.key == planned.entry_list()[at].key
+        and done.value.stratum.name == planned.entry_list()[at].value.stratum
+    }
+
+    invariant every done, district in districts {
+      district.sites.size == district_by_site.entry_list().count(site => site.value == done)
+    }
+
+    invariant every _, district in districts {
+      district.stratum.districts.size
+        == planned.entry_list().count(other => other.value.stratum == district.stratum.name)
+    }
+
+    invariant every done, district in districts {
+      planned.get(done) is some(source)
+        and district.stratum.name == source.stratum
+        and district.stratum.districts.drawn == source.districts_drawn
+        and district.sites.drawn == source.sites_drawn
+    }
+
     district_count = stratum_sizes[row.stratum]
     if row.districts_drawn > district_count {
       wanted = row.districts_drawn.with_noun("district", "districts")
@@ -45,18 +85,49 @@ pub fn Frame.read(plan: Sheet, sites: Sheet) -> Frame {
   Frame { districts, district_by_site }
 }
 
+fn count_each(names: [Text]) -> Map<Text, Size> {
+  claim every name: Text {
+    (result.get(name) else 0) == names.count(each => each == name)
+  }
+
+  var counts = Map<Text, Size>()
+  for at, name in names {
+    invariant every other: Text {
+      (counts.get(other) else 0) == names[..at].count(each => each == other)
+    }
+
+    counts.get_or_insert(name, 0) += 1
+  }
+
+  counts
+}
+
 // Returns none if the site isn't on the list.
 pub fn Frame.district_of(self, site: Str) -> read District? {
+  claim never panics
+
   name = try @district_by_site.get(site)
   @districts.get(name) else panic("a site's district is in the plan")
 }
 
 // Returns the plan's rows by district.
 fn read_plan(plan: Sheet) -> Map<Text, PlanRow> {
+  claim if succeeds {
+    every _, a in result {
+      every _, b in result {
+        if a.stratum == b.stratum { a.districts_drawn == b.districts_drawn }
+      }
+    }
+  }
+
   (stratum, districts_drawn) = (plan.column("stratum"), plan.column("districts_drawn"))
   (district, sites_drawn) = (plan.column("district"), plan.column("sites_drawn"))
   var planned = Map<Text, PlanRow>(), first_in_stratum = Map<Text, PlanRow>()
   for row in plan.rows {
+    invariant every _, earlier in planned {
+      first_in_stratum.get(earlier.stratum)?.districts_drawn == earlier.districts_drawn
+    }
+
     name = plan.name(row, district)
     if planned.get(name) is some(earlier) {
       fail plan.error(row.line, "district {name} is already on line {earlier.line}")
@@ -85,6 +156,10 @@ fn read_plan(plan: Sheet) -> Map<Text, PlanRow> {
 
 // Returns each site's district.
 fn read_sites(sites: Sheet, planned: Map<Text, PlanRow>) -> Map<Text, Text> {
+  claim if succeeds {
+    every _, district in result { planned.has(district) }
+  }
+
   (site_column, district_column) = (sites.column("site"), sites.column("district"))
   var district_by_site = Map<Text, Text>()
   for row in sites.rows {
