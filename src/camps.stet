@@ -1,6 +1,9 @@
 // The sites where each household could have been reached.
+part proofs/camps
+
 import ./chance { DistrictCamps, StratumCamps }
-import ./frame { District, Frame }
+import ./counting { count_each }
+import ./frame { Frame }
 import ./sheet { Sheet }
 
 pub type Camps { by_household: Map<Text, Set<Text>> }
@@ -31,17 +34,96 @@ pub fn Camps.unlisted(self, household: Str, frame: Frame) -> List<Text> {
 
 // Counts the household's listed camps in each district, which is all that its chance depends on.
 pub fn Camps.by_stratum(self, household: Str, frame: Frame) -> List<StratumCamps> {
-  var counts = Map<District, Size>()
-  for site in @of(household) {
-    if frame.district_of(site) is some(district) { counts.get_or_insert(district, 0) += 1 }
+  claim @is_tally(household, frame, result)
+
+  counts = count_each(@of(household).filter_map(site => frame.district_name(site)))
+  prove every name: Text {
+    (counts.get(name) else 0) == @count_in(household, frame, name)
+  } by {
+    one_for_each_site(frame, @of(household), name)
   }
 
   var strata = Map<Text, StratumCamps>()
-  for district, camps in counts {
-    empty = StratumCamps { districts: district.stratum.districts, used: [] }
+  for name, camps in counts {
+    invariant every key, group in strata { group.name == key }
+    invariant every _, group in strata {
+      every _, other in frame.districts {
+        if other.stratum.name == group.name { other.stratum.districts == group.districts }
+      }
+    }
+
+    invariant every _, group in strata { group.used.all_distinct(used => used.name) }
+    invariant every _, group in strata {
+      every used in group.used {
+        not _rest.has(used.name) and counts.get(used.name) == used.camps
+      }
+    }
+
+    invariant every _, group in strata {
+      every used in group.used { is_in_frame(frame, group, used) }
+    }
+
+    invariant every done, _ in counts {
+      _rest.has(done)
+        or frame.districts.get(done) is some(home)
+          and strata.get(home.stratum.name) is some(group)
+          and any used in group.used { used.name == done }
+    }
+
+    district = frame.districts[name]
+    empty = StratumCamps {
+      name: district.stratum.name,
+      districts: district.stratum.districts,
+      used: [],
+    }
+
     edit stratum = strata.get_or_insert(district.stratum.name, empty)
-    stratum.used.push(DistrictCamps { sites: district.sites, camps })
+    stratum.used.push(DistrictCamps { name, sites: district.sites, camps })
+  }
+
+  prove every _, group in strata { strata.values().has(group) }
+  prove every name, _ in frame.districts {
+    if @count_in(household, frame, name) > 0 { counts.has(name) }
+  }
+
+  prove every name, _ in counts {
+    any group in strata.values() {
+      any used in group.used { used.name == name }
+    }
   }
 
   strata.values()
+}
+
+// Whether `strata` counts each of the household's listed camps once, where the frame has it, and
+// counts nothing else.
+pub spec fn Camps.is_tally(self, household: Str, frame: Frame, strata: [StratumCamps]) -> Bool {
+  strata.all_distinct(stratum => stratum.name)
+    and every stratum in strata { stratum.used.all_distinct(used => used.name) }
+    and every stratum in strata {
+      every used in stratum.used {
+        is_in_frame(frame, stratum, used) and used.camps == @count_in(household, frame, used.name)
+      }
+    }
+    and every name, _ in frame.districts {
+      if @count_in(household, frame, name) > 0 {
+        any stratum in strata {
+          any used in stratum.used { used.name == name }
+        }
+      }
+    }
+}
+
+// The number of the household's camps that are listed in the district.
+spec fn Camps.count_in(self, household: Str, frame: Frame, district: Text) -> Int {
+  sites = @by_household.get(household) else return 0
+  sites.keys().count(site => frame.district_name(site) == district)
+}
+
+// Whether the frame has this district in this stratum, with the same two draws.
+spec fn is_in_frame(frame: Frame, stratum: StratumCamps, used: DistrictCamps) -> Bool {
+  frame.districts.get(used.name) is some(district)
+    and district.sites == used.sites
+    and district.stratum.name == stratum.name
+    and district.stratum.districts == stratum.districts
 }

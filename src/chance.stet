@@ -12,10 +12,10 @@ import ./fraction { Fraction }
 pub data Draw { size: Size, drawn: Size } where drawn <= size
 
 // A district in which the household can be found, at `camps` of its sites.
-pub data DistrictCamps { sites: Draw, camps: Size } where camps <= sites.size
+pub data DistrictCamps { name: Text, sites: Draw, camps: Size } where camps <= sites.size
 
 // A stratum in which the household can be found, in the `used` districts.
-pub data StratumCamps { districts: Draw, used: List<DistrictCamps> }
+pub data StratumCamps { name: Text, districts: Draw, used: List<DistrictCamps> }
   where used.size <= districts.size
 
 // Returns the chance that the sample reaches the household at least once, in lowest terms.

@@ -1,9 +1,9 @@
 fn district(drawn: Size, size: Size, camps: Size) -> DistrictCamps {
-  DistrictCamps { sites: Draw { size, drawn }, camps }
+  DistrictCamps { name: "A", sites: Draw { size, drawn }, camps }
 }
 
 fn stratum(drawn: Size, size: Size, take used: List<DistrictCamps>) -> StratumCamps {
-  StratumCamps { districts: Draw { size, drawn }, used }
+  StratumCamps { name: "N", districts: Draw { size, drawn }, used }
 }
 
 fn chance_text(strata: [StratumCamps]) -> Text { inclusion_chance(strata).exact_text() }

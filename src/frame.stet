@@ -1,5 +1,6 @@
 // The sampling frame: every site that could be drawn, and what the plan draws around it.
 import ./chance { Draw }
+import ./counting { count_each }
 import ./sheet { Sheet }
 
 pub data Stratum { name: Text, districts: Draw }
@@ -85,23 +86,6 @@ pub fn Frame.read(plan: Sheet, sites: Sheet) -> Frame {
   Frame { districts, district_by_site }
 }
 
-fn count_each(names: [Text]) -> Map<Text, Size> {
-  claim every name: Text {
-    (result.get(name) else 0) == names.count(each => each == name)
-  }
-
-  var counts = Map<Text, Size>()
-  for at, name in names {
-    invariant every other: Text {
-      (counts.get(other) else 0) == names[..at].count(each => each == other)
-    }
-
-    counts.get_or_insert(name, 0) += 1
-  }
-
-  counts
-}
-
 // Returns none if the site isn't on the list.
 pub fn Frame.district_of(self, site: Str) -> read District? {
   claim never panics
@@ -109,6 +93,8 @@ pub fn Frame.district_of(self, site: Str) -> read District? {
   name = try @district_by_site.get(site)
   @districts.get(name) else panic("a site's district is in the plan")
 }
+
+pub fn Frame.district_name(self, site: Str) -> Text? { @district_by_site.get(site) }
 
 // Returns the plan's rows by district.
 fn read_plan(plan: Sheet) -> Map<Text, PlanRow> {
