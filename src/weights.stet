@@ -22,6 +22,13 @@ pub fn weigh(frame: Frame, camps: Camps, interviews: [Interview], flags: [Flag?]
   // The flagged interviews, and no others, are set aside.
   claim every at, outcome in result { (outcome is :flagged(_)) == (flags[at] is not none) }
 
+  // A counted interview has the chance of its own household's camps.
+  claim every at, outcome in result {
+    if outcome is :counted(weighting) {
+      is_chance_of(weighting.chance, interviews[at].household, frame, camps)
+    }
+  }
+
   // No household is counted twice.
   claim every later in 0..result.size {
     every earlier in 0..later {
@@ -56,16 +63,26 @@ pub fn weigh(frame: Frame, camps: Camps, interviews: [Interview], flags: [Flag?]
       outcomes.push(:repeat(first))
     } else {
       counted_at[interview.household] = at
-      outcomes.push(:counted(Weighting(camps.by_stratum(interview.household, frame))))
+      outcomes.push(:counted(Weighting(interview.household, frame, camps)))
     }
   }
 
   outcomes
 }
 
-fn Weighting.new(strata: [StratumCamps]) -> Weighting {
-  claim result.chance.equals(all_samples(strata) - missing_samples(strata), all_samples(strata))
+// Whether this is the share of the possible samples that include any of the household's camps.
+pub spec fn is_chance_of(chance: Fraction, household: Str, frame: Frame, camps: Camps) -> Bool {
+  opaque
+  any strata: List<StratumCamps> {
+    camps.is_tally(household, frame, strata)
+      and chance.equals(all_samples(strata) - missing_samples(strata), all_samples(strata))
+  }
+}
 
+fn Weighting.new(household: Str, frame: Frame, camps: Camps) -> Weighting {
+  claim is_chance_of(result.chance, household, frame, camps)
+
+  strata = camps.by_stratum(household, frame)
   chance = inclusion_chance(strata)
   if chance.numerator.is_zero() {
     panic("an interview with no flag is at a camp that can be drawn")
