@@ -1,7 +1,10 @@
 // Finds the interviews that the plan could never have produced.
+part flag_rule, proofs/flags
+
 import ./camps { Camps }
 import ./frame { District, Frame }
 import ./interviews { Interview }
+import ./places { Place, chosen_in, set_counts_chosen }
 
 // The interviews come from `visited` places in a district or a stratum, but the plan draws fewer.
 pub data Excess { area: Text, visited: Size, drawn: Size }
@@ -31,19 +34,26 @@ fn Excess.reason(self, places: Str) -> Text {
 
 // Returns each interview's flag, if it has one. One sample could have produced all the rest.
 pub fn flag_interviews(frame: Frame, camps: Camps, interviews: [Interview]) -> List<Flag?> {
-  var flags = interviews.map(interview => flag_alone(frame, camps, interview))
-
-  // An interview that's impossible by itself is no evidence against the others.
-  var visits = Visits {}
-  for at, interview in interviews {
-    if flags[at] is none {
-      visits.add(listed_district(frame, interview), interview.site)
-    }
+  claim result.size == interviews.size
+  claim every at, flag in result {
+    (flag is none) == fits_plan(frame, camps, interviews, interviews[at])
   }
 
+  var flags = interviews.map(interview => flag_alone(frame, camps, interview))
+  visits = Visits(frame, camps, interviews, flags)
   for at, interview in interviews {
+    invariant every done in 0..at {
+      (flags[done] is none) == fits_plan(frame, camps, interviews, interviews[done])
+    }
+
+    invariant every later in at..flags.size {
+      (flags[later] is none) == is_possible_alone(frame, camps, interviews[later])
+    }
+
     if flags[at] is none {
-      flags[at] = visits.flag_excess(listed_district(frame, interview))
+      district = listed_district(frame, interview)
+      proof visits_are_counted(visits, frame, camps, interviews, district)
+      flags[at] = visits.flag_excess(district)
     }
   }
 
@@ -52,6 +62,8 @@ pub fn flag_interviews(frame: Frame, camps: Camps, interviews: [Interview]) -> L
 
 // Flags an interview that no sample could produce, whatever the other interviews are.
 fn flag_alone(frame: Frame, camps: Camps, interview: Interview) -> Flag? {
+  claim (result is none) == is_possible_alone(frame, camps, interview)
+
   district = frame.district_of(interview.site) else return :unlisted_site
   if not camps.has(interview.household, interview.site) { return :not_a_camp }
   if district.stratum.districts.drawn == 0 { return :no_districts_drawn(district.stratum.name) }
@@ -69,7 +81,38 @@ type Visits {
   sites_by_district: Map<Text, Set<Text>> = Map(),
 }
 
-fn Visits.add(edit self, district: District, site: Str) {
+// An interview that's impossible by itself is no evidence against the others.
+fn Visits.new(frame: Frame, camps: Camps, interviews: [Interview], flags: [Flag?]) -> Visits {
+  require flags.size == interviews.size
+  proved require every at, flag in flags {
+    (flag is none) == is_possible_alone(frame, camps, interviews[at])
+  }
+
+  claim result.are_of(frame, camps, interviews)
+
+  var visits = Visits {}
+  for at, interview in interviews {
+    invariant visits.are_of(frame, camps, interviews[..at])
+
+    spec before = visits
+    if flags[at] is none {
+      visits.add(listed_district(frame, interview), interview.site)
+    }
+
+    proof adding_an_interview(before, visits, frame, camps, interviews, at)
+  }
+
+  visits
+}
+
+fn Visits.add(edit self, district: District, site: Text) {
+  claim adds(old @districts_by_stratum, @districts_by_stratum, Place {
+    name: district.name,
+    area: district.stratum.name,
+  })
+
+  claim adds(old @sites_by_district, @sites_by_district, Place { name: site, area: district.name })
+
   _ = @districts_by_stratum.get_or_insert(district.stratum.name, Set()).add(district.name)
   _ = @sites_by_district.get_or_insert(district.name, Set()).add(site)
 }

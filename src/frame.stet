@@ -1,6 +1,7 @@
 // The sampling frame: every site that could be drawn, and what the plan draws around it.
 import ./chance { Draw }
 import ./counting { count_each }
+import ./places { Place }
 import ./sheet { Sheet }
 
 pub data Stratum { name: Text, districts: Draw }
@@ -89,12 +90,42 @@ pub fn Frame.read(plan: Sheet, sites: Sheet) -> Frame {
 // Returns none if the site isn't on the list.
 pub fn Frame.district_of(self, site: Str) -> read District? {
   claim never panics
+  claim (result is none) == not @district_by_site.has(site)
+  claim if result is some(district) { district == @districts[@district_by_site[site]] }
 
   name = try @district_by_site.get(site)
   @districts.get(name) else panic("a site's district is in the plan")
 }
 
-pub fn Frame.district_name(self, site: Str) -> Text? { @district_by_site.get(site) }
+pub fn Frame.district_name(self, site: Str) -> Text? {
+  claim result == @district_of(site)?.name
+
+  @district_by_site.get(site)
+}
+
+// Every site, with its district.
+pub spec fn Frame.site_places(self) -> [Place] {
+  claim result.all_distinct(place => place.name)
+  claim every name, area in @district_by_site { result.has(Place { name, area }) }
+  claim every place in result { @district_name(place.name) == place.area }
+
+  @district_by_site.entry_list().map(site => Place { name: site.key, area: site.value })
+}
+
+// Every district, with its stratum.
+pub spec fn Frame.district_places(self) -> [Place] {
+  claim result.all_distinct(place => place.name)
+  claim every name, district in @districts {
+    result.has(Place { name, area: district.stratum.name })
+  }
+
+  claim every place in result {
+    @districts.get(place.name) is some(district) and district.stratum.name == place.area
+  }
+
+  @districts.entry_list()
+    .map(district => Place { name: district.key, area: district.value.stratum.name })
+}
 
 // Returns the plan's rows by district.
 fn read_plan(plan: Sheet) -> Map<Text, PlanRow> {
