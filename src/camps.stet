@@ -1,7 +1,7 @@
 // The sites where each household could have been reached.
 part proofs/camps
 
-import ./chance { DistrictCamps, StratumCamps }
+import ./chance { DistrictCamps, StratumCamps, is_reachable }
 import ./counting { count_each }
 import ./frame { Frame }
 import ./sheet { Sheet }

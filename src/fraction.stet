@@ -37,6 +37,7 @@ pub fn Fraction.complement(self) -> Fraction {
 
 pub fn Fraction.reciprocal(self) -> Fraction {
   require @numerator.sign() > 0
+  proved require @numerator.value() > 0  // No caller may leave this to the test at run time.
   claim result.numerator == @denominator and result.denominator == @numerator
 
   Fraction(@denominator, @numerator)

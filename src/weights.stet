@@ -1,7 +1,7 @@
 // Gives each household one weight, however often it was interviewed.
-import ./camps { Camps }
+import ./camps { Camps, drawable_camp_is_tallied }
 import ./chance { StratumCamps, all_samples, inclusion_chance, missing_samples }
-import ./flags { Flag }
+import ./flags { Flag, is_possible_alone }
 import ./fraction { Fraction }
 import ./frame { Frame }
 import ./interviews { Interview }
@@ -17,6 +17,10 @@ pub type Outcome = counted(Weighting) | repeat(Size) | flagged(Flag)
 // Returns each interview's outcome. A household is counted at its first interview with no flag.
 pub fn weigh(frame: Frame, camps: Camps, interviews: [Interview], flags: [Flag?]) -> List<Outcome> {
   require flags.size == interviews.size
+  proved require every at, flag in flags {
+    if flag is none { is_possible_alone(frame, camps, interviews[at]) }
+  }
+
   claim result.size == interviews.size
 
   // The flagged interviews, and no others, are set aside.
@@ -63,7 +67,7 @@ pub fn weigh(frame: Frame, camps: Camps, interviews: [Interview], flags: [Flag?]
       outcomes.push(:repeat(first))
     } else {
       counted_at[interview.household] = at
-      outcomes.push(:counted(Weighting(interview.household, frame, camps)))
+      outcomes.push(:counted(Weighting(frame, camps, interview)))
     }
   }
 
@@ -79,14 +83,14 @@ pub spec fn is_chance_of(chance: Fraction, household: Str, frame: Frame, camps: 
   }
 }
 
-fn Weighting.new(household: Str, frame: Frame, camps: Camps) -> Weighting {
-  claim is_chance_of(result.chance, household, frame, camps)
+fn Weighting.new(frame: Frame, camps: Camps, interview: Interview) -> Weighting {
+  proved require is_possible_alone(frame, camps, interview)
+  claim is_chance_of(result.chance, interview.household, frame, camps)
 
-  strata = camps.by_stratum(household, frame)
+  strata = camps.by_stratum(interview.household, frame)
+
+  // The interview's own site is a camp that can be drawn, so the chance isn't 0.
+  proof drawable_camp_is_tallied(camps, interview.household, interview.site, frame, strata)
   chance = inclusion_chance(strata)
-  if chance.numerator.is_zero() {
-    panic("an interview with no flag is at a camp that can be drawn")
-  }
-
   Weighting { chance, weight: chance.reciprocal() }
 }

@@ -8,3 +8,24 @@ proof fn one_for_each_site(frame: Frame, sites: [Text], district: Text) {
 
   if sites.size > 0 { one_for_each_site(frame, sites[..sites.size - 1], district) }
 }
+
+// One camp that can be drawn puts its household within reach.
+pub proof fn drawable_camp_is_tallied(
+  camps: Camps,
+  household: Text,
+  site: Text,
+  frame: Frame,
+  strata: [StratumCamps],
+) {
+  require camps.is_tally(household, frame, strata), camps.has(household, site)
+  require frame.district_of(site) is some(district)
+    and district.stratum.districts.drawn > 0
+    and district.sites.drawn > 0
+  claim is_reachable(strata)
+
+  if frame.district_name(site) is some(name) {
+    prove camps.by_household[household].keys().has(site)
+    prove camps.count_in(household, frame, name) > 0
+    prove frame.districts.has(name)
+  }
+}
