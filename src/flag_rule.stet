@@ -35,12 +35,30 @@ spec fn has_room(frame: Frame, district: District, districts: [Text], sites: [Te
 }
 
 // The sites that have an interview that's possible by itself.
-spec fn visited_sites(frame: Frame, camps: Camps, interviews: [Interview]) -> [Text] {
+pub spec fn visited_sites(frame: Frame, camps: Camps, interviews: [Interview]) -> [Text] {
+  claim every site in result {
+    any interview in interviews {
+      interview.site == site and is_possible_alone(frame, camps, interview)
+    }
+  }
+
+  claim every interview in interviews {
+    if is_possible_alone(frame, camps, interview) { result.has(interview.site) }
+  }
+
   interviews
     .filter(interview => is_possible_alone(frame, camps, interview))
     .map(interview => interview.site)
 }
 
-spec fn visited_districts(frame: Frame, camps: Camps, interviews: [Interview]) -> [Text] {
+pub spec fn visited_districts(frame: Frame, camps: Camps, interviews: [Interview]) -> [Text] {
+  claim every name in result {
+    any site in visited_sites(frame, camps, interviews) { frame.district_name(site) == name }
+  }
+
+  claim every site in visited_sites(frame, camps, interviews) {
+    if frame.district_name(site) is some(name) { result.has(name) }
+  }
+
   visited_sites(frame, camps, interviews).filter_map(site => frame.district_name(site))
 }

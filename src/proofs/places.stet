@@ -15,3 +15,8 @@ pub proof fn set_counts_chosen(places: [Place], area: Text, chosen: [Text], name
   pigeonhole(here, place => place.name, names.keys())
   pigeonhole(names.keys(), name => Place { name, area }, here)
 }
+
+pub proof fn fewer_chosen(places: [Place], area: Text, fewer: [Text], more: [Text]) {
+  require every name in fewer { more.has(name) }
+  claim chosen_in(places, area, fewer) <= chosen_in(places, area, more)
+}

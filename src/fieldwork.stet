@@ -1,0 +1,62 @@
+// What it means for the plan to produce an interview, and the harms that flags must never do.
+// This is in the statistician's terms, and knows nothing of how flags are decided. None of it runs.
+part proofs/fieldwork
+
+import ./camps { Camps }
+import ./flags { fits_plan, is_possible_alone, visited_districts, visited_sites }
+import ./frame { Frame }
+import ./interviews { Interview }
+import ./places { chosen_in, fewer_chosen }
+
+// The names of the places that are drawn.
+pub spec data Sample { districts: List<Text>, sites: List<Text> }
+
+// Whether the plan could draw this sample.
+pub spec fn Sample.follows(self, frame: Frame) -> Bool {
+  every name, district in frame.districts {
+    chosen_in(frame.district_places(), district.stratum.name, @districts)
+        == district.stratum.districts.drawn
+      and chosen_in(frame.site_places(), name, @sites)
+        == if @districts.has(name) { district.sites.drawn } else { 0 }
+  }
+}
+
+// Whether the sample has the interview's site, and the household could be found there.
+pub spec fn Sample.produces(self, frame: Frame, camps: Camps, interview: Interview) -> Bool {
+  frame.district_by_site.has(interview.site)
+    and @sites.has(interview.site)
+    and camps.has(interview.household, interview.site)
+}
+
+// Interviews that one sample could have produced are never flagged.
+pub proof fn sound_survey_has_no_flags(
+  frame: Frame,
+  camps: Camps,
+  interviews: [Interview],
+  sample: Sample,
+) {
+  require sample.follows(frame)
+  require every interview in interviews { sample.produces(frame, camps, interview) }
+  claim every interview in interviews { fits_plan(frame, camps, interviews, interview) }
+
+  prove every interview in interviews {
+    is_possible_alone(frame, camps, interview)
+      and frame.district_name(interview.site) is some(name)
+      and sample.districts.has(name)
+  } by {
+    drawn_site_is_possible(frame, sample, interview.site)
+  }
+
+  sites = visited_sites(frame, camps, interviews)
+  districts = visited_districts(frame, camps, interviews)
+  prove every site in sites { sample.sites.has(site) }
+  prove every name in districts { sample.districts.has(name) }
+  prove every name, district in frame.districts {
+    chosen_in(frame.site_places(), name, sites) <= district.sites.drawn
+      and chosen_in(frame.district_places(), district.stratum.name, districts)
+        <= district.stratum.districts.drawn
+  } by {
+    fewer_chosen(frame.site_places(), name, sites, sample.sites)
+    fewer_chosen(frame.district_places(), district.stratum.name, districts, sample.districts)
+  }
+}
