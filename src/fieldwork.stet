@@ -3,10 +3,10 @@
 part proofs/fieldwork
 
 import ./camps { Camps }
-import ./flags { fits_plan, is_possible_alone, visited_districts, visited_sites }
-import ./frame { Frame }
+import ./flags { fits_plan, has_room, is_possible_alone, visited_districts, visited_sites }
+import ./frame { District, Frame }
 import ./interviews { Interview }
-import ./places { chosen_in, fewer_chosen }
+import ./places { chosen_in, fewer_chosen, topped_up, topping_up_meets_quotas }
 
 // The names of the places that are drawn.
 pub spec data Sample { districts: List<Text>, sites: List<Text> }
@@ -58,5 +58,28 @@ pub proof fn sound_survey_has_no_flags(
   } by {
     fewer_chosen(frame.site_places(), name, sites, sample.sites)
     fewer_chosen(frame.district_places(), district.stratum.name, districts, sample.districts)
+  }
+}
+
+// One sample could have produced all the interviews that aren't flagged.
+pub proof fn unflagged_share_a_sample(frame: Frame, camps: Camps, interviews: [Interview]) {
+  claim any sample: Sample {
+    sample.follows(frame) and every interview in interviews {
+      if fits_plan(frame, camps, interviews, interview) { sample.produces(frame, camps, interview) }
+    }
+  }
+
+  // Take the places of those interviews, and draw others until the plan is met.
+  kept = interviews.filter(interview => fits_plan(frame, camps, interviews, interview))
+  (districts, sites) = (visited_districts(frame, camps, kept), visited_sites(frame, camps, kept))
+  prove every _, district in frame.districts { has_room(frame, district, districts, sites) } by {
+    unflagged_have_room(frame, camps, interviews, kept, district)
+  }
+
+  sample_around_follows(frame, districts, sites)
+  sample = sample_around(frame, districts, sites)
+  prove every interview in kept { sample.produces(frame, camps, interview) }
+  prove every interview in interviews {
+    if fits_plan(frame, camps, interviews, interview) { sample.produces(frame, camps, interview) }
   }
 }

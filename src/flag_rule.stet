@@ -28,7 +28,7 @@ pub spec fn is_possible_alone(frame: Frame, camps: Camps, interview: Interview) 
 
 // Whether the plan draws enough for the `sites` in this district and the `districts` in its
 // stratum.
-spec fn has_room(frame: Frame, district: District, districts: [Text], sites: [Text]) -> Bool {
+pub spec fn has_room(frame: Frame, district: District, districts: [Text], sites: [Text]) -> Bool {
   chosen_in(frame.site_places(), district.name, sites) <= district.sites.drawn
     and chosen_in(frame.district_places(), district.stratum.name, districts)
       <= district.stratum.districts.drawn

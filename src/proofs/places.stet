@@ -20,3 +20,99 @@ pub proof fn fewer_chosen(places: [Place], area: Text, fewer: [Text], more: [Tex
   require every name in fewer { more.has(name) }
   claim chosen_in(places, area, fewer) <= chosen_in(places, area, more)
 }
+
+// Adds places to those chosen until each area has its quota, which `quotas` gives for each place.
+pub spec fn topped_up(places: [Place], quotas: [Int], chosen: [Text]) -> [Text] {
+  opaque
+  topped_up_from_first(places, quotas, chosen, places.size)
+}
+
+spec fn topped_up_from_first(places: [Place], quotas: [Int], chosen: [Text], count: Int) -> [Text] {
+  decreases count
+
+  if not (0 < count <= min(places.size, quotas.size)) { return chosen }
+  so_far = topped_up_from_first(places, quotas, chosen, count - 1)
+  place = places[count - 1]
+  if chosen_in(places, place.area, so_far) < quotas[count - 1] {
+    so_far + [place.name]
+  } else {
+    so_far
+  }
+}
+
+// Whether each area has one quota, which the chosen places don't exceed.
+pub spec fn is_within_quotas(places: [Place], quotas: [Int], chosen: [Text]) -> Bool {
+  quotas.size == places.size
+    and every a in 0..places.size {
+      every b in 0..places.size {
+        if places[a].area == places[b].area { quotas[a] == quotas[b] }
+      }
+    }
+    and every at, place in places { chosen_in(places, place.area, chosen) <= quotas[at] }
+}
+
+proof fn choosing_one_more(places: [Place], chosen: [Text], at: Int, area: Text) {
+  require places.all_distinct(place => place.name), 0 <= at < places.size
+  claim chosen_in(places, area, chosen + [places[at].name])
+    == chosen_in(places, area, chosen)
+      + Int(places[at].area == area and not chosen.has(places[at].name))
+
+  more = chosen + [places[at].name]
+  only_key(places, place => place.name, at)
+  count_differs_at(
+    places,
+    at,
+    place => place.area == area and more.has(place.name),
+    place => place.area == area and chosen.has(place.name),
+  )
+}
+
+// A place is only passed over if its area is full.
+proof fn topping_up_in_turn(places: [Place], quotas: [Int], chosen: [Text], count: Int) {
+  require places.all_distinct(place => place.name), is_within_quotas(places, quotas, chosen)
+  require 0 <= count <= places.size
+
+  spec drawn = topped_up_from_first(places, quotas, chosen, count)
+  claim every name in chosen { drawn.has(name) }
+  claim every at, place in places { chosen_in(places, place.area, drawn) <= quotas[at] }
+  claim every at in 0..count {
+    drawn.has(places[at].name) or chosen_in(places, places[at].area, drawn) == quotas[at]
+  }
+
+  decreases count
+
+  if count > 0 {
+    topping_up_in_turn(places, quotas, chosen, count - 1)
+    so_far = topped_up_from_first(places, quotas, chosen, count - 1)
+    next = places[count - 1]
+    prove every place in places {
+      chosen_in(places, place.area, so_far + [next.name])
+        == chosen_in(places, place.area, so_far)
+          + Int(next.area == place.area and not so_far.has(next.name))
+    } by {
+      choosing_one_more(places, so_far, count - 1, place.area)
+    }
+  }
+}
+
+pub proof fn topping_up_meets_quotas(places: [Place], quotas: [Int], chosen: [Text]) {
+  require places.all_distinct(place => place.name), is_within_quotas(places, quotas, chosen)
+  require every at, place in places {
+    quotas[at] <= places.count(other => other.area == place.area)
+  }
+
+  spec drawn = topped_up(places, quotas, chosen)
+  claim every name in chosen { drawn.has(name) }
+  claim every at, place in places { chosen_in(places, place.area, drawn) == quotas[at] }
+
+  topping_up_in_turn(places, quotas, chosen, places.size)
+  prove every at, place in places { chosen_in(places, place.area, drawn) == quotas[at] } by {
+    if chosen_in(places, place.area, drawn) != quotas[at] {
+      count_same(
+        places,
+        other => other.area == place.area and drawn.has(other.name),
+        other => other.area == place.area,
+      )
+    }
+  }
+}
