@@ -1,10 +1,11 @@
 // Who was interviewed where, and the livestock that they reported.
 import ./sheet { Sheet }
 
-// `herd` has a count for each of the `Interviews.livestock`.
 pub data Interview { line: Size, household: Text, site: Text, herd: List<Size> }
 
-pub data Interviews { livestock: List<Text>, all: List<Interview> }
+pub type Interviews { pub readonly livestock: List<Text>, pub readonly all: List<Interview> }
+  // A herd has a count for each kind of livestock.
+  claim every interview in @all { interview.herd.size == @livestock.size }
 
 // Every column besides the household and the site is a kind of livestock.
 pub fn Interviews.read(sheet: Sheet) -> Interviews {

@@ -6,7 +6,13 @@ import ./interviews { Interviews }
 import ./sheet { Sheet }
 import ./weights { Outcome, weigh }
 
-pub data Survey { frame: Frame, camps: Camps, interviews: Interviews, outcomes: List<Outcome> }
+pub type Survey {
+  pub readonly frame: Frame,
+  pub readonly camps: Camps,
+  pub readonly interviews: Interviews,
+  pub readonly outcomes: List<Outcome>,
+}
+  claim @outcomes.size == @interviews.all.size
 
 pub fn Survey.read(
   plan: Sheet,

@@ -11,7 +11,14 @@ pub data Total { quantity: Text, sampled: Integer, estimate: Fraction }
 
 // Returns the number of households, and then the total of each kind of livestock.
 pub fn totals(interviews: Interviews, outcomes: [Outcome]) -> List<Total> {
-  var all: List<Total> = [total("households", outcomes, List.filled(outcomes.size, 1))]
+  proved require outcomes.size == interviews.all.size
+  claim result.size == interviews.livestock.size + 1
+  claim result[0].is_of("households", outcomes, interviews.all.map(_ => Size(1)))
+  claim every kind, name in interviews.livestock {
+    result[kind + 1].is_of(name, outcomes, interviews.all.map(interview => interview.herd[kind]))
+  }
+
+  var all: List<Total> = [total("households", outcomes, interviews.all.map(_ => Size(1)))]
   for kind, name in interviews.livestock {
     all.push(total(name, outcomes, interviews.all.map(interview => interview.herd[kind])))
   }
@@ -21,10 +28,12 @@ pub fn totals(interviews: Interviews, outcomes: [Outcome]) -> List<Total> {
 
 fn total(quantity: Str, outcomes: [Outcome], amounts: [Size]) -> Total {
   require amounts.size == outcomes.size
-  claim result.estimate.equals(sum_top(outcomes, amounts), sum_bottom(outcomes))
+  claim result.is_of(quantity, outcomes, amounts)
 
   var sampled = Integer.from_int(0)
   for at, outcome in outcomes {
+    invariant sampled.value() == counted_sum(outcomes[..at], amounts[..at])
+
     if outcome is :counted(_) { sampled = sampled.add_int(amounts[at]) }
   }
 
@@ -49,6 +58,21 @@ fn weighted_sum(outcomes: [Outcome], amounts: [Size]) -> Fraction {
 
   [:counted(weighting)] = outcomes else return Fraction.whole(0)
   weighting.weight.times(Fraction.whole(amounts[0]))
+}
+
+// Whether this has the name, and the plain and weighted sums of the counted interviews' amounts.
+spec fn Total.is_of(self, quantity: Str, outcomes: [Outcome], amounts: [Size]) -> Bool {
+  opaque
+  amounts.size == outcomes.size
+    and @quantity == quantity
+    and @sampled.value() == counted_sum(outcomes, amounts)
+    and @estimate.equals(sum_top(outcomes, amounts), sum_bottom(outcomes))
+}
+
+spec fn counted_sum(outcomes: [Outcome], amounts: [Size]) -> Int {
+  require amounts.size == outcomes.size
+
+  range_list(0, outcomes.size).sum(at => if outcomes[at] is :counted(_) { amounts[at] } else { 0 })
 }
 
 // These two are the sum as it's done by hand. Each counted interview in turn adds its amount
