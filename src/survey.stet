@@ -1,11 +1,13 @@
 // Takes the four input files through to an outcome for each interview.
 import ./camps { Camps }
-import ./flags { flag_interviews }
+import ./fieldwork { sound_survey_has_no_flags, unflagged_share_a_sample }
+import ./flags { fits_plan, flag_interviews }
 import ./frame { Frame }
 import ./interviews { Interviews }
 import ./sheet { Sheet }
-import ./weights { Outcome, weigh }
+import ./weights { Outcome, is_chance_of, weigh }
 
+// Everything that's printed comes from a Survey, so the rules are claimed of it.
 pub type Survey {
   pub readonly frame: Frame,
   pub readonly camps: Camps,
@@ -13,6 +15,37 @@ pub type Survey {
   pub readonly outcomes: List<Outcome>,
 }
   claim @outcomes.size == @interviews.all.size
+  // The flags follow their rule.
+  claim every at, interview in @interviews.all {
+    (@outcomes[at] is not :flagged(_)) == fits_plan(@frame, @camps, @interviews.all, interview)
+  }
+  // Nothing is flagged if the plan could have produced it all.
+  claim every sample: fieldwork.Sample {
+    if sample.follows(@frame)
+        and every interview in @interviews.all { sample.produces(@frame, @camps, interview) } {
+      every outcome in @outcomes { outcome is not :flagged(_) }
+    }
+  }
+  // The plan could have produced all that isn't flagged.
+  claim any sample: fieldwork.Sample {
+    sample.follows(@frame) and every at, interview in @interviews.all {
+      @outcomes[at] is :flagged(_) or sample.produces(@frame, @camps, interview)
+    }
+  }
+  // A household is counted at its first interview with no flag, and nowhere else.
+  claim every at, interview in @interviews.all {
+    (@outcomes[at] is :counted(_))
+      == (@outcomes[at] is not :flagged(_) and every earlier in 0..at {
+        @outcomes[earlier] is :flagged(_)
+          or @interviews.all[earlier].household != interview.household
+      })
+  }
+  // It has the chance of its own camps.
+  claim every at, interview in @interviews.all {
+    if @outcomes[at] is :counted(weighting) {
+      is_chance_of(weighting.chance, interview.household, @frame, @camps)
+    }
+  }
 
 pub fn Survey.read(
   plan: Sheet,
@@ -24,6 +57,16 @@ pub fn Survey.read(
   camps = Camps.read(camps_sheet)
   interviews = Interviews.read(interviews_sheet)
   outcomes = weigh(frame, camps, interviews.all, flag_interviews(frame, camps, interviews.all))
+  proof unflagged_share_a_sample(frame, camps, interviews.all)
+  prove every sample: fieldwork.Sample {
+    if sample.follows(frame)
+        and every interview in interviews.all { sample.produces(frame, camps, interview) } {
+      every interview in interviews.all { fits_plan(frame, camps, interviews.all, interview) }
+    }
+  } by {
+    sound_survey_has_no_flags(frame, camps, interviews.all, sample)
+  }
+
   Survey { frame, camps, interviews, outcomes }
 }
 
