@@ -4,19 +4,39 @@ part proofs/camps
 import ./chance { DistrictCamps, StratumCamps, is_reachable }
 import ./counting { count_each }
 import ./frame { Frame }
-import ./sheet { Sheet }
+import ./sheet { Row, Sheet }
 
 pub type Camps { by_household: Map<Text, Set<Text>> }
 
 // A camp may be listed more than once for a household, as when two interviews both report it.
 pub fn Camps.read(camps: Sheet) -> Camps {
+  // A household has the camps that its rows list, and no others.
+  claim if succeeds {
+    every name: Text {
+      every camp: Text {
+        result.has(name, camp) == any row in camps.rows { lists(camps, row, name, camp) }
+      }
+    }
+  }
+
   (household, site) = (camps.column("household"), camps.column("site"))
   var by_household = Map<Text, Set<Text>>()
-  for row in camps.rows {
+  for at, row in camps.rows {
+    invariant every name: Text {
+      every camp: Text {
+        (by_household.get(name) is some(sites) and sites.has(camp))
+          == any done in camps.rows[..at] { lists(camps, done, name, camp) }
+      }
+    }
+
     _ = by_household.get_or_insert(camps.name(row, household), Set()).add(camps.name(row, site))
   }
 
   Camps { by_household }
+}
+
+spec fn lists(camps: Sheet, row: Row, household: Str, site: Str) -> Bool {
+  camps.says(row, "household", household) and camps.says(row, "site", site)
 }
 
 pub fn Camps.has(self, household: Str, site: Str) -> Bool {

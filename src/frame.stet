@@ -2,7 +2,7 @@
 import ./chance { Draw }
 import ./counting { count_each }
 import ./places { Place }
-import ./sheet { Sheet }
+import ./sheet { Row, Sheet }
 
 pub data Stratum { name: Text, districts: Draw }
 pub data District { name: Text, sites: Draw, stratum: Stratum }
@@ -33,6 +33,21 @@ data PlanRow { line: Size, stratum: Text, districts_drawn: Size, sites_drawn: Si
 
 // Fails unless the plan and the list of sites agree, and the plan can be carried out.
 pub fn Frame.read(plan: Sheet, sites: Sheet) -> Frame {
+  // There's one site or district for each row, and it's as that row says.
+  claim if succeeds { are_listed(sites, result.district_by_site) }
+  claim if succeeds {
+    result.districts.size == plan.rows.size and every at, district in result.districts.values() {
+      plans(
+        plan,
+        plan.rows[at],
+        district.name,
+        district.stratum.name,
+        district.stratum.districts.drawn,
+        district.sites.drawn,
+      )
+    }
+  }
+
   planned = read_plan(plan)
   district_by_site = read_sites(sites, planned)
   stratum_sizes = count_each(planned.values().map(row => row.stratum))
@@ -87,6 +102,28 @@ pub fn Frame.read(plan: Sheet, sites: Sheet) -> Frame {
   Frame { districts, district_by_site }
 }
 
+spec fn are_listed(sites: Sheet, district_by_site: Map<Text, Text>) -> Bool {
+  district_by_site.size == sites.rows.size and every at, site in district_by_site.entry_list() {
+    sites.says(sites.rows[at], "site", site.key)
+      and sites.says(sites.rows[at], "district", site.value)
+  }
+}
+
+spec fn plans(
+  plan: Sheet,
+  row: Row,
+  district: Str,
+  stratum: Str,
+  districts: Int,
+  sites: Int,
+) -> Bool {
+  opaque
+  plan.says(row, "district", district)
+    and plan.says(row, "stratum", stratum)
+    and plan.says_number(row, "districts_drawn", districts)
+    and plan.says_number(row, "sites_drawn", sites)
+}
+
 // Returns none if the site isn't on the list.
 pub fn Frame.district_of(self, site: Str) -> read District? {
   claim never panics
@@ -130,6 +167,19 @@ pub spec fn Frame.district_places(self) -> [Place] {
 // Returns the plan's rows by district.
 fn read_plan(plan: Sheet) -> Map<Text, PlanRow> {
   claim if succeeds {
+    result.size == plan.rows.size and every at, each in result.entry_list() {
+      plans(
+        plan,
+        plan.rows[at],
+        each.key,
+        each.value.stratum,
+        each.value.districts_drawn,
+        each.value.sites_drawn,
+      )
+    }
+  }
+
+  claim if succeeds {
     every _, a in result {
       every _, b in result {
         if a.stratum == b.stratum { a.districts_drawn == b.districts_drawn }
@@ -140,7 +190,19 @@ fn read_plan(plan: Sheet) -> Map<Text, PlanRow> {
   (stratum, districts_drawn) = (plan.column("stratum"), plan.column("districts_drawn"))
   (district, sites_drawn) = (plan.column("district"), plan.column("sites_drawn"))
   var planned = Map<Text, PlanRow>(), first_in_stratum = Map<Text, PlanRow>()
-  for row in plan.rows {
+  for done, row in plan.rows {
+    invariant planned.size == done
+    invariant every at, each in planned.entry_list() {
+      plans(
+        plan,
+        plan.rows[at],
+        each.key,
+        each.value.stratum,
+        each.value.districts_drawn,
+        each.value.sites_drawn,
+      )
+    }
+
     invariant every _, earlier in planned {
       first_in_stratum.get(earlier.stratum)?.districts_drawn == earlier.districts_drawn
     }
@@ -173,6 +235,7 @@ fn read_plan(plan: Sheet) -> Map<Text, PlanRow> {
 
 // Returns each site's district.
 fn read_sites(sites: Sheet, planned: Map<Text, PlanRow>) -> Map<Text, Text> {
+  claim if succeeds { are_listed(sites, result) }
   claim if succeeds {
     every _, district in result { planned.has(district) }
   }

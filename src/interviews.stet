@@ -9,6 +9,23 @@ pub type Interviews { pub readonly livestock: List<Text>, pub readonly all: List
 
 // Every column besides the household and the site is a kind of livestock.
 pub fn Interviews.read(sheet: Sheet) -> Interviews {
+  // There's one interview for each row, and it's as that row says.
+  claim if succeeds {
+    result.all.size == sheet.rows.size and every at, row in sheet.rows {
+      sheet.says(row, "household", result.all[at].household)
+        and sheet.says(row, "site", result.all[at].site)
+    }
+  }
+
+  // Each kind of livestock has the counts of a column with its name.
+  claim if succeeds {
+    every kind, name in result.livestock {
+      any column, heading in sheet.headings {
+        heading == name and has_counts(sheet, column, result.all, kind)
+      }
+    }
+  }
+
   (household, site) = (sheet.column("household"), sheet.column("site"))
   var herd_columns = List<Size>()
   for column, heading in sheet.headings {
@@ -27,5 +44,16 @@ pub fn Interviews.read(sheet: Sheet) -> Interviews {
     herd: herd_columns.map(column => sheet.count(row, column)),
   })
 
+  prove every kind, column in herd_columns { has_counts(sheet, column, all, kind) }
   Interviews { livestock: herd_columns.map(column => sheet.headings[column]), all }
+}
+
+// Whether the column has each interview's count of this kind of livestock.
+spec fn has_counts(sheet: Sheet, column: Int, interviews: [Interview], kind: Int) -> Bool {
+  every at, interview in interviews {
+    sheet.rows.get(at) is some(row)
+      and row.cells.get(column) is some(cell)
+      and interview.herd.get(kind) is some(count)
+      and parsed_int(cell) == count
+  }
 }

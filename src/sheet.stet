@@ -46,6 +46,10 @@ pub fn Sheet.name(self, row: Row, column: Size) -> Text {
 
 // Returns a cell that counts something. A blank isn't taken for 0, since it may mean "not known".
 pub fn Sheet.count(self, row: Row, column: Size) -> Size {
+  claim if succeeds {
+    row.cells.get(column) is some(text) and parsed_int(text) == result
+  }
+
   cell = @name(row, column)
   if not cell.bytes.all(byte => byte.is_digit()) {
     fail @error(row.line, "{@headings[column]} must be a whole number, 0 or more, but is {cell}")
@@ -53,4 +57,17 @@ pub fn Sheet.count(self, row: Row, column: Size) -> Size {
 
   if cell.to_int() is some(number) and Size.of(number) is some(count) { return count }
   fail @error(row.line, "{@headings[column]} is too large")
+}
+
+// Whether the row has this text under the heading.
+pub spec fn Sheet.says(self, row: Row, heading: Str, text: Str) -> Bool {
+  @cell(row, heading) is some(cell) and cell == text
+}
+
+pub spec fn Sheet.says_number(self, row: Row, heading: Str, number: Int) -> Bool {
+  @cell(row, heading) is some(cell) and parsed_int(cell) == number
+}
+
+spec fn Sheet.cell(self, row: Row, heading: Str) -> Text? {
+  row.cells.get(try @headings.find_where(each => each == heading))
 }
