@@ -33,7 +33,7 @@ pub fn Interviews.read(sheet: Sheet) -> Interviews {
     if not heading.is_empty() {
       herd_columns.push(column)
     } else if sheet.rows.any(row => not row.cells[column].is_empty()) {
-      fail sheet.error(1, "column {column + 1} has no heading")
+      fail sheet.error(sheet.header_line, "column {column + 1} has no heading")
     }
   }
 

@@ -2,13 +2,20 @@
 import csv
 import unicode
 
+const blank_lines = ascii_set(" \r\n")
+
 pub data BadInput { file: Text, line: Size, problem: Text }
 
 pub data Row { line: Size, cells: List<Text> }
 
 // Every row has a cell for each heading. Headings are in lower case, and nothing has spaces
 // around it.
-pub type Sheet { file: Text, pub readonly headings: List<Text>, pub readonly rows: List<Row> }
+pub type Sheet {
+  file: Text,
+  pub readonly header_line: Size,
+  pub readonly headings: List<Text>,
+  pub readonly rows: List<Row>,
+}
 
 pub fn Sheet.parse(file: Str, text: Str) -> Sheet {
   parse_csv(file, text) catch e {
@@ -17,16 +24,35 @@ pub fn Sheet.parse(file: Str, text: Str) -> Sheet {
 }
 
 fn parse_csv(file: Str, text: Str) -> Sheet {
-  var reader = csv.named_reader(text, csv.guess_separator(text)), rows = List<Row>()
-  reader.rename_columns(heading => unicode.lower(unicode.trim(heading)))
-  while reader.next() {
-    cells: List<Text> = reader.row.map(cell => copy unicode.trim(cell))
-
-    // A spreadsheet saves a blank row as a line of separators.
-    if cells.any(cell => not cell.is_empty()) { rows.push(Row { line: reader.line, cells }) }
+  // The guess would take a line of spaces above the headings for a title.
+  separator = csv.guess_separator(text.trim_prefix("\u{feff}").trim_chars(blank_lines))
+  var reader = csv.reader(text, separator), rows = List<Row>()
+  header = next_row(edit reader) else Row { line: 1, cells: [] }
+  headings = header.cells.map(heading => unicode.lower(heading))
+  named = headings.filter(heading => not heading.is_empty())
+  if Set.of(named).size < named.size {
+    fail csv.ParseError { line: header.line, kind: :duplicate_column }
   }
 
-  Sheet { file, headings: reader.names, rows }
+  while next_row(edit reader) is some(row) {
+    if row.cells.size != headings.size {
+      fail csv.ParseError { line: row.line, kind: :wrong_cell_count }
+    }
+
+    rows.push(row)
+  }
+
+  Sheet { file, header_line: header.line, headings, rows }
+}
+
+// Returns the next row that isn't blank. A spreadsheet saves a blank row as a line of separators.
+fn next_row(edit reader: csv.Reader) -> Row? {
+  while reader.next() {
+    cells: List<Text> = reader.row.map(cell => copy unicode.trim(cell))
+    if cells.any(cell => not cell.is_empty()) { return Row { line: reader.line, cells } }
+  }
+
+  none
 }
 
 pub fn Sheet.error(self, line: Size, problem: Str) -> BadInput {
@@ -35,7 +61,7 @@ pub fn Sheet.error(self, line: Size, problem: Str) -> BadInput {
 
 pub fn Sheet.column(self, heading: Str) -> Size {
   @headings.find_where(each => each == heading)
-    else fail @error(1, "there's no column called {heading}")
+    else fail @error(@header_line, "there's no column called {heading}")
 }
 
 // Returns a cell that names something, and so can't be blank.

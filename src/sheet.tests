@@ -33,3 +33,28 @@ test "a short row or a repeated heading is refused" {
   expect first_count("site,goats\na") fails BadInput { line: 2, .. }
   expect first_count("goats,Goats\n1,2") fails BadInput { line: 1, .. }
 }
+
+test "a blank row is skipped wherever it is, whatever separates the cells" {
+  blank = each("", "  ", ",", " , ", ",,,", `"",""`)
+  var lines: List<Text> = ["site,goats", "a,1", "b,2"]
+  lines.insert(each(0..=3), blank)
+  sheet = Sheet.parse("a.csv", lines.join("\n").replace(",", each(",", ";", "\t", "|")))
+  expect sheet.headings == ["site", "goats"]
+  expect sheet.rows.map(row => row.cells.join("/")) == ["a/1", "b/2"]
+  expect sheet.rows.map(row => lines[row.line - 1]) == ["a,1", "b,2"]
+}
+
+test "a mistake in the headings names their line" {
+  expect problem_with("\n,\nsite,yaks\na,1") == "a.csv:3: there's no column called goats"
+  expect first_count(",\ngoats,Goats\n1,2") fails BadInput { line: 2, .. }
+}
+
+test "a long row is refused, and blank headings may repeat" {
+  expect first_count("site,goats\na,1,200") fails BadInput { line: 2, .. }
+  expect first_count("goats,,\n7,,") == 7
+}
+
+test "the largest count is 2^56" {
+  expect first_count("goats\n72057594037927936") == 1 << 56
+  expect problem_with("goats\n72057594037927937") == "a.csv:2: goats is too large"
+}
