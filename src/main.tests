@@ -105,3 +105,13 @@ test "output that's lost is reported" with scenarios {
     expect process.wait_for_exit(1m) == 3
   })
 }
+
+test "CSV output has each name just as it was given" with scenarios {
+  name = `"=Бат, ""Том"""`
+  stdout = "{weights_header}\n{name},T2,counted,1/3,3,0.3333333333,3.000000,\n"
+  with_example(() => {
+    write_file("camps", "season,site,household\nwinter,T2,{name}\n")
+    write_file("interviews", "household,site\n{name},T2\n")
+    expect run_command("{inputs} --csv weights") == CommandResult { stdout }
+  })
+}

@@ -2,6 +2,7 @@
 import random
 import ./fraction { Fraction }
 import ./helpers { sheet_of }
+import ./report
 import ./totals { totals }
 
 const stratum_count = 2
@@ -23,7 +24,9 @@ data Country {
 
 // A sample's chance is in proportion to its `share`.
 data Sample { sites: Int, share: Int }
-data Visit { household: Int, site: Int }
+
+// The household reports its sheep, and `extra_sheep` more.
+data Visit { household: Int, site: Int, extra_sheep: Int = 0 }
 
 fn has(mask: Int, bit: Int) -> Bool { (mask >> bit) % 2 == 1 }
 
@@ -113,6 +116,10 @@ fn Country.could_produce(self, samples: [Sample], visits: [Visit]) -> Bool {
   )
 }
 
+fn Country.sheep(self, visit: Visit) -> Int {
+  @households[visit.household].sheep + visit.extra_sheep
+}
+
 fn Country.survey(self, visits: [Visit]) -> Survey {
   var plan = "", sites = "", camps = ""
   for at, district in @districts {
@@ -124,8 +131,7 @@ fn Country.survey(self, visits: [Visit]) -> Survey {
     for site in members(household.camps) { camps += "h{at},s{site} " }
   }
 
-  interviews =
-    visits.map(visit => "h{visit.household},s{visit.site},{@households[visit.household].sheep}")
+  interviews = visits.map(visit => "h{visit.household},s{visit.site},{@sheep(visit)}")
   Survey.read(
     sheet_of("plan", "stratum,districts_drawn,district,sites_drawn", plan),
     sheet_of("sites", "site,district", sites),
@@ -256,4 +262,92 @@ test "the same holds for every set of sites that could be visited in one country
       country.check_flags(samples, members(visited).map(site => Visit { household: site, site }))
     }
   }
+}
+
+// The model's own fractions, so that it shares no arithmetic or printing with the program.
+data Ratio { top: Int, bottom: Int }
+
+fn Ratio.new(top: Int, bottom: Int) -> Ratio {
+  common = top.gcd(bottom)
+  Ratio { top: top / common, bottom: bottom / common }
+}
+
+fn Ratio.plus(self, amount: Int, weight: Ratio) -> Ratio {
+  Ratio(@top * weight.bottom + amount * weight.top * @bottom, @bottom * weight.bottom)
+}
+
+fn Ratio.exact(self) -> Text {
+  if @bottom == 1 { "{@top}" } else { "{@top}/{@bottom}" }
+}
+
+fn Ratio.rounded(self, places: Int) -> Text {
+  scale = 10.pow(places)
+  units = @top.mul_div(scale, @bottom, :half_even) else panic("the model's numbers are small")
+  "{units / scale}.{(units % scale).zero_pad(places)}"
+}
+
+// Returns the camps that aren't on the list of sites.
+fn Country.unlisted(self, household: Int) -> List<Text> {
+  listed = @districts.sum(district => district.sites)
+  members(@households[household].camps & ~listed).map(site => "s{site}")
+}
+
+test "what's printed has the model's weights, totals and warnings" (seed: u64) {
+  var rng = random.new(seed)
+  country = Country(edit rng)
+  samples = country.samples()
+  whole = samples.sum(sample => sample.share)
+
+  // These are one sample's interviews and up to two strays.
+  var visits = country.visits(samples[rng.below(samples.size)])
+  strays = country.stray_visits(edit rng)
+  visits.extend(strays.first_items(rng.below(3)))
+  for edit visit in visits { visit.extra_sheep = rng.below(2) }
+  rng.shuffle(edit visits)
+
+  survey = country.survey(visits)
+  printed = report.weights_csv(survey)
+  rows = printed.lines()
+  expect rows.size == 1 + visits.size
+
+  unflagged = country.unflagged(samples, visits)
+  var counted = List<Visit>(), households = Ratio(0, 1), sheep = Ratio(0, 1)
+  var warnings = Map<Text, Int>()
+  for at, visit in visits {
+    (row, start) = (rows[at + 1], "h{visit.household},s{visit.site}")
+    if not unflagged.has(visit) {
+      expect row.starts_with("{start},flagged,,,,,")
+      warnings.increment("flagged and given no weight")
+    } else if visits[..at].find_where(
+      other => other.household == visit.household and unflagged.has(other)
+    ) is some(first) {
+      differs = visits[first].extra_sheep != visit.extra_sheep
+      ending = if differs { " with different livestock" } else { "" }
+      expect row == "{start},repeat,,,,,counted on line {first + 2}{ending}"
+      if differs { warnings.increment("repeated with different livestock") }
+    } else {
+      reaching = share_reaching(samples, country.households[visit.household].camps)
+      (chance, weight) = (Ratio(reaching, whole), Ratio(whole, reaching))
+      numbers = "{chance.exact()},{weight.exact()},{chance.rounded(10)},{weight.rounded(6)}"
+      unlisted = country.unlisted(visit.household).join("; ")
+      note = if unlisted.is_empty() { "" } else { "unlisted camps add no chance: {unlisted}" }
+      expect row == "{start},counted,{numbers},{note}"
+      if not unlisted.is_empty() {
+        warnings.increment("with a camp that isn't on the list of sites")
+      }
+
+      counted.push(visit)
+      households = households.plus(1, weight)
+      sheep = sheep.plus(country.sheep(visit), weight)
+    }
+  }
+
+  expect report.totals_csv(survey) == """
+    total,sampled,weighted
+    households,{counted.size},{households.rounded(2)}
+    sheep,{counted.sum(visit => country.sheep(visit))},{sheep.rounded(2)}
+
+    """
+  expect report.warnings(survey)
+    == warnings.map((warning, count) => "{count.with_noun("interview", "interviews")} {warning}")
 }
