@@ -1,5 +1,5 @@
 // What it means for the plan to produce an interview, and the harms that flags must never do.
-// This is in the statistician's terms, and knows nothing of how flags are decided. None of it runs.
+// A sample is defined without regard to how flags are decided. None of this runs.
 part proofs/fieldwork
 
 import ./camps { Camps }
@@ -43,21 +43,19 @@ pub proof fn sound_survey_has_no_flags(
     is_possible_alone(frame, camps, interview)
       and frame.district_name(interview.site) is some(name)
       and sample.districts.has(name)
-  } by {
-    drawn_site_is_possible(frame, sample, interview.site)
   }
 
   sites = visited_sites(frame, camps, interviews)
   districts = visited_districts(frame, camps, interviews)
-  prove every site in sites { sample.sites.has(site) }
   prove every name in districts { sample.districts.has(name) }
   prove every name, district in frame.districts {
     chosen_in(frame.site_places(), name, sites) <= district.sites.drawn
       and chosen_in(frame.district_places(), district.stratum.name, districts)
         <= district.stratum.districts.drawn
   } by {
-    fewer_chosen(frame.site_places(), name, sites, sample.sites)
+    // At both stages, the places that were visited are among those that were drawn.
     fewer_chosen(frame.district_places(), district.stratum.name, districts, sample.districts)
+    fewer_chosen(frame.site_places(), name, sites, sample.sites)
   }
 }
 
@@ -79,7 +77,4 @@ pub proof fn unflagged_share_a_sample(frame: Frame, camps: Camps, interviews: [I
   sample_around_follows(frame, districts, sites)
   sample = sample_around(frame, districts, sites)
   prove every interview in kept { sample.produces(frame, camps, interview) }
-  prove every interview in interviews {
-    if fits_plan(frame, camps, interviews, interview) { sample.produces(frame, camps, interview) }
-  }
 }

@@ -92,6 +92,7 @@ fn Visits.new(frame: Frame, camps: Camps, interviews: [Interview], flags: [Flag?
 
   var visits = Visits {}
   for at, interview in interviews {
+    // The visits are those of the interviews so far.
     invariant visits.are_of(frame, camps, interviews[..at])
 
     spec before = visits

@@ -22,10 +22,4 @@ pub proof fn drawable_camp_is_tallied(
     and district.stratum.districts.drawn > 0
     and district.sites.drawn > 0
   claim is_reachable(strata)
-
-  if frame.district_name(site) is some(name) {
-    prove camps.by_household[household].keys().has(site)
-    prove camps.count_in(household, frame, name) > 0
-    prove frame.districts.has(name)
-  }
 }

@@ -45,10 +45,6 @@ proof fn adding_a_place(
   require groups(before, places, chosen), adds(before, after, place)
   require places.all_distinct(each => each.name), places.has(place)
   claim groups(after, places, chosen + [place.name])
-
-  prove every other in places {
-    if other.name == place.name { other == place }
-  }
 }
 
 // One step of `Visits.new`, which adds the last of the interviews if it's possible by itself.
@@ -90,6 +86,8 @@ proof fn adding_an_interview(
       sites,
       Place { name: site, area: district.name },
     )
+
+    // Its district joins the stratum's in the same way.
     adding_a_place(
       before.districts_by_stratum,
       after.districts_by_stratum,
@@ -97,8 +95,6 @@ proof fn adding_an_interview(
       districts,
       Place { name: district.name, area: district.stratum.name },
     )
-  } else {
-    prove visited_sites(frame, camps, interviews[..at + 1]) == sites
   }
 }
 
@@ -111,14 +107,7 @@ proof fn group_has_the_chosen(
   require groups(by_area, places, chosen), places.all_distinct(each => each.name)
   claim if by_area.get(area) is some(names) { names.size == chosen_in(places, area, chosen) }
 
-  if by_area.get(area) is some(names) {
-    prove every name in names { has_place(by_area, area, name) }
-    prove every place in places {
-      if place.area == area and chosen.has(place.name) { has_place(by_area, area, place.name) }
-    }
-
-    set_counts_chosen(places, area, chosen, names)
-  }
+  if by_area.get(area) is some(names) { set_counts_chosen(places, area, chosen, names) }
 }
 
 // The sizes that `Visits.flag_excess` compares are the counts that the rule speaks of.
@@ -142,6 +131,8 @@ proof fn visits_are_counted(
   }
 
   group_has_the_chosen(visits.sites_by_district, frame.site_places(), sites, district.name)
+
+  // The same goes for the stratum's districts.
   group_has_the_chosen(
     visits.districts_by_stratum,
     frame.district_places(),

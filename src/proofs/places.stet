@@ -56,15 +56,6 @@ proof fn choosing_one_more(places: [Place], chosen: [Text], at: Int, area: Text)
   claim chosen_in(places, area, chosen + [places[at].name])
     == chosen_in(places, area, chosen)
       + Int(places[at].area == area and not chosen.has(places[at].name))
-
-  more = chosen + [places[at].name]
-  only_key(places, place => place.name, at)
-  count_differs_at(
-    places,
-    at,
-    place => place.area == area and more.has(place.name),
-    place => place.area == area and chosen.has(place.name),
-  )
 }
 
 // A place is only passed over if its area is full.
@@ -106,13 +97,4 @@ pub proof fn topping_up_meets_quotas(places: [Place], quotas: [Int], chosen: [Te
   claim every at, place in places { chosen_in(places, place.area, drawn) == quotas[at] }
 
   topping_up_in_turn(places, quotas, chosen, places.size)
-  prove every at, place in places { chosen_in(places, place.area, drawn) == quotas[at] } by {
-    if chosen_in(places, place.area, drawn) != quotas[at] {
-      count_same(
-        places,
-        other => other.area == place.area and drawn.has(other.name),
-        other => other.area == place.area,
-      )
-    }
-  }
 }
