@@ -15,7 +15,7 @@
 
 ## Other rules
 - Names of households, sites, districts and strata must match exactly, including case, apart from spaces around them. Headings match in any case, and kinds of livestock are printed in lower case.
-- Cells may be separated by commas, semicolons, tabs or bars. Blank rows are skipped. Extra columns are ignored, except in the interviews, where every one is livestock.
+- Cells may be separated by commas, semicolons, tabs or bars. Blank rows are skipped, even above the headings. Any other row must have a cell for each heading. Extra columns are ignored, except in the interviews, where every one is livestock.
 - A count is a whole number from 0 to 2^56. A blank count is refused, and never taken for 0.
 - A plan that draws more districts or sites than there are is refused. It may draw none, and a district with no sites still takes part in its stratum's draw.
 - A site that's listed twice, or whose district isn't in the plan, is refused. A camp that's listed twice for a household counts once.

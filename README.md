@@ -55,17 +55,23 @@ A household is counted at its first interview that isn't flagged, and its later 
 | 3 | The output couldn't be written. |
 
 ## What's proved, and what's tested
-Proved, for a survey of any size:
-- Given how many camps a household has in each district, its chance is exactly the share of possible samples that include at least one ([src/samples.stet](src/samples.stet) defines the count). It's never above 1, and it's above 0 if any of the camps can be drawn.
-- Each weight is exactly the reciprocal of its chance.
-- No household is counted twice. Given the flags, a flagged interview gets no weight, and every household with another interview is counted.
-- Before it's rounded, each weighted total is exactly the sum of the counted interviews' amounts divided by their chances.
+Proved, for a survey of any size, from the cells of the files to the exact results:
+- **Input.** If the files are accepted, each district, site, camp and interview is as its row says, and none is added or lost. Each draw is from all of the stratum's districts, or all of the district's sites.
+- **Chances.** A counted interview has its own household's chance: the share of possible samples that include at least one of its camps. Each camp that's on the list of sites counts once, in its own district and stratum. That chance is above 0, and at most 1.
+- **Weights.** Each weight is exactly the reciprocal of its chance.
+- **Flags.** An interview is flagged in just the cases listed above, and then has no weight. One sample could have produced all the interviews that aren't flagged. If one sample could have produced the whole survey, nothing is flagged.
+- **Counting once.** A household is counted at its first interview that isn't flagged, and at no other.
+- **Totals.** There's one for the households, and one for each kind of livestock, from that kind's own counts. `sampled` is the sum of the counted interviews' amounts. Before it's rounded, `weighted` is exactly the sum of those amounts divided by their chances.
+
+Most of these claims are together in [src/survey.stet](src/survey.stet). They rest on two definitions: [src/fieldwork.stet](src/fieldwork.stet) says what a possible sample is, for the flags, and [src/samples.stet](src/samples.stet) has formulas that count the samples, for the chances.
 
 Only tested:
-- Reading the files, counting each household's camps by district, and choosing the column for each total.
-- Deciding which interviews to flag.
-- The `sampled` totals, the warnings, lowest terms, rounding and printing.
+- That those formulas agree with listing the samples one by one.
+- That the totals, averaged over every sample, are the true ones.
+- Splitting the files into cells, which files are accepted or refused, and which columns are taken for livestock.
+- The reason that's given for a flag, the warnings and the exit codes.
+- Lowest terms, rounding and printing, including that each number goes in its own row and column.
 
-The tests list every sample of small generated countries. They check each chance and flag against that list, and that the totals average out to the true ones. A script checks a survey of 20,000 households by another method. By hand, 250,000 households and as many sites took about 4 seconds and 500 MB.
+The tests list every sample of small generated countries, and check the chances, the flags and the printed results against that list, also when the interviews break the plan. A script checks a survey of 20,000 households by another method. By hand, 250,000 households and as many sites took about 4 seconds and 500 MB.
 
-Checked on every run: reducing a fraction leaves no remainder, and a counted household's chance isn't 0. A bug in either would stop the program.
+The proofs are about runs that finish, and don't rule out a crash. Checked on every run: reducing a fraction leaves no remainder, no denominator is 0, and a household never uses more sites or districts than there are. A bug in one of those would stop the program.
