@@ -115,3 +115,13 @@ test "CSV output has each name just as it was given" with scenarios {
     expect run_command("{inputs} --csv weights") == CommandResult { stdout }
   })
 }
+
+test "two ditto marks can't hide a camp unnoticed" with scenarios {
+  with_example(() => {
+    write_file("camps", "household,site,season\nDorj,T2,winter\nBat,T1,\"\nBat,T2,\"\n")
+    write_file("interviews", "household,site\nDorj,T2\nBat,T1\n")
+    run = run_command(inputs)
+    expect run.exit_code == 1
+    expect run.stderr == "survey-weights: camps:3: quotes join several lines into one row\n"
+  })
+}
