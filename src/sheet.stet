@@ -15,6 +15,7 @@ pub type Sheet {
   pub readonly header_line: Size,
   pub readonly headings: List<Text>,
   pub readonly rows: List<Row>,
+  pub readonly warning: Text? = none,
 }
 
 pub fn Sheet.parse(file: Str, text: Str) -> Sheet {

@@ -58,3 +58,33 @@ test "the largest count is 2^56" {
   expect first_count("goats\n72057594037927936") == 1 << 56
   expect problem_with("goats\n72057594037927937") == "a.csv:2: goats is too large"
 }
+
+// A quote before or after one of the cells of a file that has four rows of three.
+data StrayQuote { cell: Int, is_before: Bool } where 0 <= cell < 12
+
+test "a row never vanishes unnoticed, wherever quotes stray" (quotes: List<StrayQuote>) {
+  var cells = List.filled_by(12, at => "c{at}")
+  for quote in quotes {
+    edit cell = cells[quote.cell]
+    cell.insert(if quote.is_before { 0 } else { cell.size }, "\"")
+  }
+
+  separator = each(",", ";", "\t", "|")
+  text = cells.chunks(3).map(row => row.join(separator)).join(each("\n", "\r\n"))
+  sheet = Sheet.parse("a.csv", text) catch _ {
+    expect not quotes.is_empty()
+    return
+  }
+
+  expect (sheet.rows.size == 3) == (sheet.warning is none)
+}
+
+test "a note of several lines is read in any cell, with a warning that names its row" {
+  var cells = List.filled_by(9, at => "c{at}")
+  at = each(0..9)
+  cells[at] = "by the well, north side\nleft in may, back in june"
+  text = cells.chunks(3).map(row => row.map(cell => "\"{cell}\"").join(",")).join("\n")
+  sheet = Sheet.parse("a.csv", text)
+  expect sheet.headings + sheet.rows.flat_map(row => row.cells) == cells
+  expect sheet.warning == "a.csv:{at / 3 + 1}: quotes join several lines into one row"
+}
