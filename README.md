@@ -47,10 +47,12 @@ An interview is flagged, and has no weight, if:
 
 A household is counted at its first interview that isn't flagged, and its later ones are repeats. You're warned if a repeat reports different livestock, or if a household has a camp that isn't on the list of sites. Such a camp adds nothing to its chance.
 
+You're also warned of the first row in each file that has a line break inside quotes. That's harmless in a note, but stray quotes, such as ditto marks, hide the rows between them.
+
 | Exit code | Meaning |
 |-|-|
 | 0 | Nothing was amiss. |
-| 1 | The results are complete, but have flags or warnings. Standard error counts them, and the `note` column explains each. |
+| 1 | The results are complete, but have flags or warnings. Standard error sums them up, and the `note` column explains each one that's about an interview. |
 | 2 | An option or a file is wrong, or the plan can't be carried out. There are no results. |
 | 3 | The output couldn't be written. |
 

@@ -125,3 +125,13 @@ test "two ditto marks can't hide a camp unnoticed" with scenarios {
     expect run.stderr == "survey-weights: camps:3: quotes join several lines into one row\n"
   })
 }
+
+test "joined lines are pointed out in any of the files" with scenarios {
+  (name, contents) =
+    each(("plan", plan), ("sites", sites), ("camps", camps), ("interviews", interviews))
+  (first_heading, some(rest)) = contents.cut(',') else panic("a file has several columns")
+  with_example(() => {
+    write_file(name, concat(["\"", first_heading, "\n\",", rest]))
+    expect run_command(inputs).stderr.contains("{name}:1: quotes join several lines")
+  })
+}

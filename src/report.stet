@@ -20,8 +20,10 @@ pub fn tables(survey: Survey) -> Text {
 pub fn weights_csv(survey: Survey) -> Text { to_csv(weight_rows(survey)) }
 pub fn totals_csv(survey: Survey) -> Text { to_csv(total_rows(survey)) }
 
+pub fn warnings(survey: Survey) -> List<Text> { survey.file_warnings + interview_warnings(survey) }
+
 // Returns a line for each kind of warning that any interview has.
-pub fn warnings(survey: Survey) -> List<Text> {
+fn interview_warnings(survey: Survey) -> List<Text> {
   var counts = Map<Warning, Int>()
   for at in 0..survey.outcomes.size {
     if survey.warning(at) is some(warning) { counts.increment(warning) }

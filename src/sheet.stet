@@ -6,7 +6,7 @@ const blank_lines = ascii_set(" \r\n")
 
 pub data BadInput { file: Text, line: Size, problem: Text }
 
-pub data Row { line: Size, cells: List<Text> }
+pub data Row { line: Size, cells: List<Text>, spans_lines: Bool = false }
 
 // Every row has a cell for each heading. Headings are in lower case, and nothing has spaces
 // around it.
@@ -15,7 +15,7 @@ pub type Sheet {
   pub readonly header_line: Size,
   pub readonly headings: List<Text>,
   pub readonly rows: List<Row>,
-  pub readonly warning: Text? = none,
+  pub readonly warning: Text?,
 }
 
 pub fn Sheet.parse(file: Str, text: Str) -> Sheet {
@@ -43,14 +43,25 @@ fn parse_csv(file: Str, text: Str) -> Sheet {
     rows.push(row)
   }
 
-  Sheet { file, header_line: header.line, headings, rows }
+  // Two stray quotes, such as ditto marks, make one cell of the rows between them. That can't be
+  // refused, since a note of several lines looks the same.
+  joined = if header.spans_lines {
+    header.line
+  } else {
+    rows.first_where(row => row.spans_lines)?.line
+  }
+
+  warning = joined.map(line => "{file}:{line}: quotes join several lines into one row")
+  Sheet { file, header_line: header.line, headings, rows, warning }
 }
 
 // Returns the next row that isn't blank. A spreadsheet saves a blank row as a line of separators.
 fn next_row(edit reader: csv.Reader) -> Row? {
   while reader.next() {
     cells: List<Text> = reader.row.map(cell => copy unicode.trim(cell))
-    if cells.any(cell => not cell.is_empty()) { return Row { line: reader.line, cells } }
+    if cells.any(cell => not cell.is_empty()) {
+      return Row { line: reader.line, cells, spans_lines: reader.row.any(cell => cell.has('\n')) }
+    }
   }
 
   none

@@ -13,6 +13,7 @@ pub type Survey {
   pub readonly camps: Camps,
   pub readonly interviews: Interviews,
   pub readonly outcomes: List<Outcome>,
+  pub readonly file_warnings: List<Text>,
 }
   claim @outcomes.size == @interviews.all.size
   // The flags follow their rule.
@@ -67,7 +68,13 @@ pub fn Survey.read(
     sound_survey_has_no_flags(frame, camps, interviews.all, sample)
   }
 
-  Survey { frame, camps, interviews, outcomes }
+  file_warnings = [
+    plan.warning,
+    sites.warning,
+    camps_sheet.warning,
+    interviews_sheet.warning,
+  ].filter_map(warning => warning)
+  Survey { frame, camps, interviews, outcomes, file_warnings }
 }
 
 // What the statistician should look into, though the results are complete without it.
