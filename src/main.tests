@@ -135,3 +135,13 @@ test "joined lines are pointed out in any of the files" with scenarios {
     expect run_command(inputs).stderr.contains("{name}:1: quotes join several lines")
   })
 }
+
+test "a camp under a misspelled household is pointed out" with scenarios {
+  with_example(() => {
+    write_file("camps", "household,site\nBat,T1\nBatt,T2\n")
+    write_file("interviews", "household,site\nBat,T1\n")
+    run = run_command(inputs)
+    expect run.exit_code == 1
+    expect run.stderr == "survey-weights: 1 household with camps but no interview: Batt\n"
+  })
+}
