@@ -120,7 +120,8 @@ fn Country.sheep(self, visit: Visit) -> Int {
   @households[visit.household].sheep + visit.extra_sheep
 }
 
-fn Country.survey(self, visits: [Visit]) -> Survey {
+// Returns the rows of the plan, the sites, the camps and the interviews.
+fn Country.files(self, visits: [Visit]) -> [Text; 4] {
   var plan = "", sites = "", camps = ""
   for at, district in @districts {
     plan += "r{district.stratum},{@districts_drawn[district.stratum]},d{at},{district.sites_drawn} "
@@ -132,13 +133,20 @@ fn Country.survey(self, visits: [Visit]) -> Survey {
   }
 
   interviews = visits.map(visit => "h{visit.household},s{visit.site},{@sheep(visit)}")
+  [plan, sites, camps, interviews.join(" ")]
+}
+
+fn survey_of(files: [Text; 4]) -> Survey {
+  [plan, sites, camps, interviews] = files
   Survey.read(
     sheet_of("plan", "stratum,districts_drawn,district,sites_drawn", plan),
     sheet_of("sites", "site,district", sites),
     sheet_of("camps", "household,site", camps),
-    sheet_of("interviews", "household,site,sheep", interviews.join(" ")),
+    sheet_of("interviews", "household,site,sheep", interviews),
   )
 }
+
+fn Country.survey(self, visits: [Visit]) -> Survey { survey_of(@files(visits)) }
 
 test "every sample is accepted, and each chance is the share that reach the household" (seed: u64) {
   var rng = random.new(seed)
@@ -350,4 +358,35 @@ test "what's printed has the model's weights, totals and warnings" (seed: u64) {
     """
   expect report.warnings(survey)
     == warnings.map((warning, count) => "{count.with_noun("interview", "interviews")} {warning}")
+}
+
+// Returns the files of a survey that has nothing amiss.
+fn sound_files(edit rng: random.Rng) -> [Text; 4] {
+  var country = Country(edit rng)
+  samples = country.samples()
+  sample = samples[rng.below(samples.size)]
+  listed = country.districts.sum(district => district.sites)
+  for edit household in country.households {
+    household.camps &= if (household.camps & sample.sites) == 0 { 0 } else { listed }
+  }
+
+  country.files(country.visits(sample))
+}
+
+// The plan is left out, since a misspelled stratum makes another plan that may be just as valid.
+test "a misspelled name never changes the results unnoticed" (seed: u64) {
+  var rng = random.new(seed)
+  files = sound_files(edit rng)
+  sound = survey_of(files)
+  expect report.warnings(sound).is_empty()
+
+  for file in 1..files.size {
+    for at, byte in files[file].bytes {
+      if not byte.is_letter() { continue }
+      var misspelled = copy files
+      misspelled[file].insert(at, "x")
+      survey = survey_of(misspelled) catch _ { continue }  // A refusal is noticed.
+      expect not report.warnings(survey).is_empty() or report.tables(survey) == report.tables(sound)
+    }
+  }
 }
