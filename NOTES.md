@@ -21,6 +21,6 @@
 - A site that's listed twice, or whose district isn't in the plan, is refused. A camp that's listed twice for a household counts once.
 - An interview that's impossible by itself doesn't count toward too many sites or districts.
 - Fewer sites or districts with interviews than the plan draws is not a fault, since a site may be empty. Weights aren't adjusted for households that didn't answer.
-- A household that has camps but no interview is ignored.
+- A household that has camps but no interview adds nothing to the results. The warning names the first ten.
 - Decimals are rounded once from the exact value, with ties to even: chances to 10 places, weights to 6 and totals to 2. The first total is always the number of households.
 - CSV output has names just as they were given, with no escaping of spreadsheet formulas, so that it can be joined with the input.

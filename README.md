@@ -47,7 +47,9 @@ An interview is flagged, and has no weight, if:
 
 A household is counted at its first interview that isn't flagged, and its later ones are repeats. You're warned if a repeat reports different livestock, or if a household has a camp that isn't on the list of sites. Such a camp adds nothing to its chance.
 
-You're also warned of the first row in each file that has a line break inside quotes. That's harmless in a note, but stray quotes, such as ditto marks, hide the rows between them.
+You're also warned of:
+- households that have camps but no interview. If one is a misspelling of another, that other has lost a camp, and its weight may be too high.
+- the first row in each file that has a line break inside quotes. That's harmless in a note, but stray quotes, such as ditto marks, hide the rows between them.
 
 | Exit code | Meaning |
 |-|-|

@@ -43,6 +43,8 @@ pub fn Camps.has(self, household: Str, site: Str) -> Bool {
   @by_household.get(household) is some(sites) and sites.has(site)
 }
 
+pub fn Camps.households(self) -> List<Text> { @by_household.keys() }
+
 fn Camps.of(self, household: Str) -> List<Text> {
   if @by_household.get(household) is some(sites) { sites.keys() } else { [] }
 }

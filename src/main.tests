@@ -62,6 +62,7 @@ test "a survey with nothing amiss prints both tables, and exits with 0" with sce
 
     """
   with_example(() => {
+    write_file("camps", "household,site\nBat,T1\nBat,T2\n")
     write_file("interviews", "household,site,Ямаа\nBat,T2,10\nBat,T1,10\n")
     expect run_command(inputs) == CommandResult { stdout }
   })
@@ -143,5 +144,16 @@ test "a camp under a misspelled household is pointed out" with scenarios {
     run = run_command(inputs)
     expect run.exit_code == 1
     expect run.stderr == "survey-weights: 1 household with camps but no interview: Batt\n"
+  })
+}
+
+test "only the first ten households with no interview are named" with scenarios {
+  (count, ending) = each((10, ""), (11, ", ..."))
+  with_example(() => {
+    write_file("camps", "household,site\n" + List.filled_by(count, at => "{at},T1\n").join(""))
+    write_file("interviews", "household,site\n")
+    expect run_command(inputs).stderr
+      == "survey-weights: {count} households with camps but no interview: "
+        + "0, 1, 2, 3, 4, 5, 6, 7, 8, 9{ending}\n"
   })
 }

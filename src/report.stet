@@ -7,6 +7,7 @@ import ./totals { totals }
 const chance_places = 10
 const weight_places = 6
 const total_places = 2
+const max_names_in_warning = 10
 
 // A table's headings, and then its rows.
 type Rows = List<List<Text>>
@@ -20,7 +21,18 @@ pub fn tables(survey: Survey) -> Text {
 pub fn weights_csv(survey: Survey) -> Text { to_csv(weight_rows(survey)) }
 pub fn totals_csv(survey: Survey) -> Text { to_csv(total_rows(survey)) }
 
-pub fn warnings(survey: Survey) -> List<Text> { survey.file_warnings + interview_warnings(survey) }
+pub fn warnings(survey: Survey) -> List<Text> {
+  var all = survey.file_warnings + interview_warnings(survey)
+  households = survey.uninterviewed()
+  if not households.is_empty() {
+    count = households.size.with_noun("household", "households")
+    names = households.first_items(max_names_in_warning).join(", ")
+    more = if households.size > max_names_in_warning { ", ..." } else { "" }
+    all.push("{count} with camps but no interview: {names}{more}")
+  }
+
+  all
+}
 
 // Returns a line for each kind of warning that any interview has.
 fn interview_warnings(survey: Survey) -> List<Text> {

@@ -93,3 +93,10 @@ pub fn Survey.warning(self, at: Size) -> Warning? {
     :counted(_) | :repeat(_) => none
   }
 }
+
+// Returns the households that have camps but no interview. Each may be a misspelling of another,
+// whose chance then lacks those camps.
+pub fn Survey.uninterviewed(self) -> List<Text> {
+  interviewed = Set.of(@interviews.all.map(interview => interview.household))
+  @camps.households().filter(household => not interviewed.has(household))
+}

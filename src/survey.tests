@@ -300,6 +300,17 @@ fn Country.unlisted(self, household: Int) -> List<Text> {
   members(@households[household].camps & ~listed).map(site => "s{site}")
 }
 
+fn Country.unvisited_warnings(self, visits: [Visit]) -> List<Text> {
+  var names = List<Text>()
+  for at, household in @households {
+    if household.camps != 0 and visits.all(visit => visit.household != at) { names.push("h{at}") }
+  }
+
+  if names.is_empty() { return [] }
+  count = names.size.with_noun("household", "households")
+  ["{count} with camps but no interview: {names.join(", ")}"]
+}
+
 test "what's printed has the model's weights, totals and warnings" (seed: u64) {
   var rng = random.new(seed)
   country = Country(edit rng)
@@ -358,6 +369,7 @@ test "what's printed has the model's weights, totals and warnings" (seed: u64) {
     """
   expect report.warnings(survey)
     == warnings.map((warning, count) => "{count.with_noun("interview", "interviews")} {warning}")
+      + country.unvisited_warnings(visits)
 }
 
 // Returns the files of a survey that has nothing amiss.
