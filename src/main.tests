@@ -157,3 +157,17 @@ test "only the first ten households with no interview are named" with scenarios 
         + "0, 1, 2, 3, 4, 5, 6, 7, 8, 9{ending}\n"
   })
 }
+
+test "a name is the same whether its й is stored as one character or two" with scenarios {
+  (one, two) = ("Са\u{439}н", "Са\u{438}\u{306}н")
+  stdout = """
+    {weights_header}
+    {one},T1,counted,5/9,9/5,0.5555555556,1.800000,
+    {one},T2,repeat,,,,,counted on line 2
+
+    """
+  with_example(() => {
+    for file in ["camps", "interviews"] { write_file(file, "household,site\n{one},T1\n{two},T2\n") }
+    expect run_command("{inputs} --csv weights") == CommandResult { stdout }
+  })
+}
