@@ -14,7 +14,7 @@
 6. The totals are fair: averaged over every sample that the plan could draw, they are the true totals of the households that it can reach.
 
 ## Other rules
-- Names of households, sites, districts and strata must match exactly, including case, apart from spaces around them. Headings match in any case, and kinds of livestock are printed in lower case.
+- Names of households, sites, districts and strata must match exactly, including case, apart from spaces around them and whether a letter such as й is stored as one character or two. Headings match in any case, and kinds of livestock are printed in lower case.
 - Cells may be separated by commas, semicolons, tabs or bars. Blank rows are skipped, even above the headings. Any other row must have a cell for each heading. Extra columns are ignored, except in the interviews, where every one is livestock.
 - A count is a whole number from 0 to 2^56. A blank count is refused, and never taken for 0.
 - A plan that draws more districts or sites than there are is refused. It may draw none, and a district with no sites still takes part in its stratum's draw.
@@ -23,4 +23,4 @@
 - Fewer sites or districts with interviews than the plan draws is not a fault, since a site may be empty. Weights aren't adjusted for households that didn't answer.
 - A household that has camps but no interview adds nothing to the results. The warning names the first ten.
 - Decimals are rounded once from the exact value, with ties to even: chances to 10 places, weights to 6 and totals to 2. The first total is always the number of households.
-- CSV output has names just as they were given, with no escaping of spreadsheet formulas, so that it can be joined with the input.
+- CSV output has names as they were given, in Unicode's composed form (NFC), with no escaping of spreadsheet formulas, so that it can be joined with the input.

@@ -9,7 +9,7 @@ pub data BadInput { file: Text, line: Size, problem: Text }
 pub data Row { line: Size, cells: List<Text>, spans_lines: Bool = false }
 
 // Every row has a cell for each heading. Headings are in lower case, and nothing has spaces
-// around it.
+// around it. All text is in Unicode's composed form, so that names can be compared with `==`.
 pub type Sheet {
   file: Text,
   pub readonly header_line: Size,
@@ -58,7 +58,7 @@ fn parse_csv(file: Str, text: Str) -> Sheet {
 // Returns the next row that isn't blank. A spreadsheet saves a blank row as a line of separators.
 fn next_row(edit reader: csv.Reader) -> Row? {
   while reader.next() {
-    cells: List<Text> = reader.row.map(cell => copy unicode.trim(cell))
+    cells: List<Text> = reader.row.map(cell => unicode.nfc(unicode.trim(cell)))
     if cells.any(cell => not cell.is_empty()) {
       return Row { line: reader.line, cells, spans_lines: reader.row.any(cell => cell.has('\n')) }
     }
