@@ -88,3 +88,8 @@ test "a note of several lines is read in any cell, with a warning that names its
   expect sheet.headings + sheet.rows.flat_map(row => row.cells) == cells
   expect sheet.warning == "a.csv:{at / 3 + 1}: quotes join several lines into one row"
 }
+
+test "commas in a heading, or tabs around cells, aren't taken for the separator" {
+  expect first_count("site;goats;gps (lat, lon, alt, error)\na;7;47, 99, 2100, 5") == 7
+  expect first_count("household,\tsite,\tgoats\nbat,\ta,\t7") == 7
+}
