@@ -93,3 +93,16 @@ test "commas in a heading, or tabs around cells, aren't taken for the separator"
   expect first_count("site;goats;gps (lat, lon, alt, error)\na;7;47, 99, 2100, 5") == 7
   expect first_count("household,\tsite,\tgoats\nbat,\ta,\t7") == 7
 }
+
+test "a file reads back as it was written, whatever other separators its cells have" {
+  (separator, other) = (each(",", ";", "\t", "|"), each(",", ";", "\t", "|"))
+  if other == separator { return }
+  var headings: List<Text> = ["household", "site"], cells: List<Text> = ["bat", "a1"]
+  (column, extra) = (each(0..=2), "x" + "{other}x".repeat(each(0..=4)))
+  headings.insert(column, extra)
+  cells.insert(column, extra)
+  between = separator + if separator == "\t" { "" } else { each("", " ", "\t") }
+  sheet = Sheet.parse("a.csv", "{headings.join(between)}\n{cells.join(between)}\n")
+  expect sheet.headings == headings
+  expect sheet.rows == [Row { line: 2, cells }]
+}
