@@ -2,7 +2,10 @@
 import csv
 import unicode
 
-const blank_lines = ascii_set(" \r\n")
+const separators: List<csv.Separator> = [',', ';', '|', '\t']
+
+// Each of the four files has two of these.
+const key_headings: List<Text> = ["stratum", "district", "site", "household"]
 
 pub data BadInput { file: Text, line: Size, problem: Text }
 
@@ -25,9 +28,7 @@ pub fn Sheet.parse(file: Str, text: Str) -> Sheet {
 }
 
 fn parse_csv(file: Str, text: Str) -> Sheet {
-  // The guess would take a line of spaces above the headings for a title.
-  separator = csv.guess_separator(text.trim_prefix("\u{feff}").trim_chars(blank_lines))
-  var reader = csv.reader(text, separator), rows = List<Row>()
+  var reader = csv.reader(text, find_separator(text)), rows = List<Row>()
   header = next_row(edit reader) else Row { line: 1, cells: [] }
   headings = header.cells.map(heading => unicode.lower(heading))
   named = headings.filter(heading => not heading.is_empty())
@@ -53,6 +54,21 @@ fn parse_csv(file: Str, text: Str) -> Sheet {
 
   warning = joined.map(line => "{file}:{line}: quotes join several lines into one row")
   Sheet { file, header_line: header.line, headings, rows, warning }
+}
+
+// The separator is the one that brings out the headings, since the others may be just as common.
+fn find_separator(text: Str) -> csv.Separator {
+  separators.max_by(separator => count_key_headings(text, separator))
+    else panic("there are separators")
+}
+
+fn count_key_headings(text: Str, separator: csv.Separator) -> Size {
+  var reader = csv.reader(text, separator)
+
+  // With the wrong separator, quotes may seem to be out of place.
+  header = next_row(edit reader) catch _ { return 0 }
+  cells = header?.cells else return 0
+  cells.count(cell => key_headings.has(unicode.lower(cell)))
 }
 
 // Returns the next row that isn't blank. A spreadsheet saves a blank row as a line of separators.

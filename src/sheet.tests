@@ -63,7 +63,7 @@ test "the largest count is 2^56" {
 data StrayQuote { cell: Int, is_before: Bool } where 0 <= cell < 12
 
 test "a row never vanishes unnoticed, wherever quotes stray" (quotes: List<StrayQuote>) {
-  var cells = List.filled_by(12, at => "c{at}")
+  var cells = List.filled_by(12, at => if at == 0 { "site" } else { "c{at}" })
   for quote in quotes {
     edit cell = cells[quote.cell]
     cell.insert(if quote.is_before { 0 } else { cell.size }, "\"")
