@@ -10,14 +10,7 @@ pub type Camps { by_household: Map<Text, Set<Text>> }
 
 // A camp may be listed more than once for a household, as when two interviews both report it.
 pub fn Camps.read(camps: Sheet) -> Camps {
-  // A household has the camps that its rows list, and no others.
-  claim if succeeds {
-    every name: Text {
-      every camp: Text {
-        result.has(name, camp) == any row in camps.rows { lists(camps, row, name, camp) }
-      }
-    }
-  }
+  claim if succeeds { result.matches(camps) }
 
   (household, site) = (camps.column("household"), camps.column("site"))
   var by_household = Map<Text, Set<Text>>()
@@ -33,6 +26,15 @@ pub fn Camps.read(camps: Sheet) -> Camps {
   }
 
   Camps { by_household }
+}
+
+// Whether each household has the camps that its rows list, and no others.
+pub spec fn Camps.matches(self, camps: Sheet) -> Bool {
+  every name: Text {
+    every camp: Text {
+      @has(name, camp) == any row in camps.rows { lists(camps, row, name, camp) }
+    }
+  }
 }
 
 spec fn lists(camps: Sheet, row: Row, household: Str, site: Str) -> Bool {

@@ -33,20 +33,7 @@ data PlanRow { line: Size, stratum: Text, districts_drawn: Size, sites_drawn: Si
 
 // Fails unless the plan and the list of sites agree, and the plan can be carried out.
 pub fn Frame.read(plan: Sheet, sites: Sheet) -> Frame {
-  // There's one site or district for each row, and it's as that row says.
-  claim if succeeds { are_listed(sites, result.district_by_site) }
-  claim if succeeds {
-    result.districts.size == plan.rows.size and every at, district in result.districts.values() {
-      plans(
-        plan,
-        plan.rows[at],
-        district.name,
-        district.stratum.name,
-        district.stratum.districts.drawn,
-        district.sites.drawn,
-      )
-    }
-  }
+  claim if succeeds { result.matches(plan, sites) }
 
   planned = read_plan(plan)
   district_by_site = read_sites(sites, planned)
@@ -100,6 +87,22 @@ pub fn Frame.read(plan: Sheet, sites: Sheet) -> Frame {
   }
 
   Frame { districts, district_by_site }
+}
+
+// Whether there's one site or district for each row, and it's as that row says.
+pub spec fn Frame.matches(self, plan: Sheet, sites: Sheet) -> Bool {
+  are_listed(sites, @district_by_site)
+    and @districts.size == plan.rows.size
+    and every at, district in @districts.values() {
+      plans(
+        plan,
+        plan.rows[at],
+        district.name,
+        district.stratum.name,
+        district.stratum.districts.drawn,
+        district.sites.drawn,
+      )
+    }
 }
 
 spec fn are_listed(sites: Sheet, district_by_site: Map<Text, Text>) -> Bool {

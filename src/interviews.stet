@@ -9,22 +9,7 @@ pub type Interviews { pub readonly livestock: List<Text>, pub readonly all: List
 
 // Every column besides the household and the site is a kind of livestock.
 pub fn Interviews.read(sheet: Sheet) -> Interviews {
-  // There's one interview for each row, and it's as that row says.
-  claim if succeeds {
-    result.all.size == sheet.rows.size and every at, row in sheet.rows {
-      sheet.says(row, "household", result.all[at].household)
-        and sheet.says(row, "site", result.all[at].site)
-    }
-  }
-
-  // Each kind of livestock has the counts of a column with its name.
-  claim if succeeds {
-    every kind, name in result.livestock {
-      any column, heading in sheet.headings {
-        heading == name and has_counts(sheet, column, result.all, kind)
-      }
-    }
-  }
+  claim if succeeds { result.matches(sheet) }
 
   (household, site) = (sheet.column("household"), sheet.column("site"))
   var herd_columns = List<Size>()
@@ -46,6 +31,20 @@ pub fn Interviews.read(sheet: Sheet) -> Interviews {
 
   prove every kind, column in herd_columns { has_counts(sheet, column, all, kind) }
   Interviews { livestock: herd_columns.map(column => sheet.headings[column]), all }
+}
+
+// Whether there's one interview for each row, as that row says, and each kind of livestock has the
+// counts of a column with its name.
+pub spec fn Interviews.matches(self, sheet: Sheet) -> Bool {
+  @all.size == sheet.rows.size
+    and every at, row in sheet.rows {
+      sheet.says(row, "household", @all[at].household) and sheet.says(row, "site", @all[at].site)
+    }
+    and every kind, name in @livestock {
+      any column, heading in sheet.headings {
+        heading == name and has_counts(sheet, column, @all, kind)
+      }
+    }
 }
 
 // Whether the column has each interview's count of this kind of livestock.

@@ -54,6 +54,13 @@ pub fn Survey.read(
   camps_sheet: Sheet,
   interviews_sheet: Sheet,
 ) -> Survey {
+  // The rules above are about what's in these files.
+  claim if succeeds {
+    result.frame.matches(plan, sites)
+      and result.camps.matches(camps_sheet)
+      and result.interviews.matches(interviews_sheet)
+  }
+
   frame = Frame.read(plan, sites)
   camps = Camps.read(camps_sheet)
   interviews = Interviews.read(interviews_sheet)
