@@ -14,7 +14,11 @@ pub fn Interviews.read(sheet: Sheet) -> Interviews {
   (household, site) = (sheet.column("household"), sheet.column("site"))
   var herd_columns = List<Size>()
   for column, heading in sheet.headings {
-    if column == household or column == site { continue }
+    invariant every done in herd_columns { done < column }
+    invariant herd_columns.map(done => sheet.headings[done])
+      == sheet.headings[..column].filter(done => is_livestock(done))
+
+    if heading == "household" or heading == "site" { continue }
     if not heading.is_empty() {
       herd_columns.push(column)
     } else if sheet.rows.any(row => not row.cells[column].is_empty()) {
@@ -33,18 +37,23 @@ pub fn Interviews.read(sheet: Sheet) -> Interviews {
   Interviews { livestock: herd_columns.map(column => sheet.headings[column]), all }
 }
 
-// Whether there's one interview for each row, as that row says, and each kind of livestock has the
-// counts of a column with its name.
+// Whether there's one interview for each row, as that row says, and a kind of livestock for each
+// other heading, with that column's counts.
 pub spec fn Interviews.matches(self, sheet: Sheet) -> Bool {
   @all.size == sheet.rows.size
     and every at, row in sheet.rows {
       sheet.says(row, "household", @all[at].household) and sheet.says(row, "site", @all[at].site)
     }
+    and @livestock == sheet.headings.filter(heading => is_livestock(heading))
     and every kind, name in @livestock {
       any column, heading in sheet.headings {
         heading == name and has_counts(sheet, column, @all, kind)
       }
     }
+}
+
+spec fn is_livestock(heading: Str) -> Bool {
+  heading != "household" and heading != "site" and not heading.is_empty()
 }
 
 // Whether the column has each interview's count of this kind of livestock.
