@@ -300,6 +300,34 @@ fn Country.unlisted(self, household: Int) -> List<Text> {
   members(@households[household].camps & ~listed).map(site => "s{site}")
 }
 
+// Returns the first reason that applies to a flagged interview.
+fn Country.flag_reason(self, samples: [Sample], visits: [Visit], visit: Visit) -> Text {
+  district = @district_of(visit)
+  (name, stratum) = ("d{visit.site / 3}", "r{district.stratum}")
+  drawn = @districts_drawn[district.stratum]
+  if not has(district.sites, visit.site) { return "the site isn't on the list of sites" }
+  if not has(@households[visit.household].camps, visit.site) {
+    return "the site isn't one of the household's camps"
+  }
+
+  if drawn == 0 { return "the plan draws no districts in {stratum}" }
+  if district.sites_drawn == 0 { return "the plan draws no sites in {name}" }
+
+  var visited = 0
+  for other in visits {
+    if @could_produce(samples, [other]) { visited |= 1 << other.site }
+  }
+
+  districts =
+    @districts.count(other => other.stratum == district.stratum and (other.sites & visited) != 0)
+  if districts > drawn {
+    return "{districts} districts in {stratum} have interviews but the plan draws {drawn}"
+  }
+
+  sites = members(district.sites & visited).size
+  "{sites} sites in {name} have interviews but the plan draws {district.sites_drawn}"
+}
+
 fn Country.unvisited_warnings(self, visits: [Visit]) -> List<Text> {
   var names = List<Text>()
   for at, household in @households {
@@ -335,7 +363,7 @@ test "what's printed has the model's weights, totals and warnings" (seed: u64) {
   for at, visit in visits {
     (row, start) = (rows[at + 1], "h{visit.household},s{visit.site}")
     if not unflagged.has(visit) {
-      expect row.starts_with("{start},flagged,,,,,")
+      expect row == "{start},flagged,,,,,{country.flag_reason(samples, visits, visit)}"
       warnings.increment("flagged and given no weight")
     } else if visits[..at].find_where(
       other => other.household == visit.household and unflagged.has(other)
