@@ -2,8 +2,10 @@
 
 ## Open questions
 - **How are districts and sites drawn?** SPEC.md doesn't say. We take both stages to be simple random draws without replacement, within strata if the plan has any. A survey that drew districts in proportion to their size, or sites systematically, has other chances and can't be stated.
-- **Who is flagged when the interviews only break the plan together?** If they come from more sites of a district, or more districts of a stratum, than the plan draws, nothing says which are the strays. We flag all of them in that district or stratum.
+- **Who is flagged when the interviews only break the plan together?** If they come from more sites of a district, or more districts of a stratum, than the plan draws, nothing says which are the strays. We flag all of them in that district or stratum, so one stray can take a whole province out of the totals. With a list of the sites that were really drawn, only the strays would be flagged.
 - **Which herd counts when a household's two interviews disagree?** We take the first in the file that isn't flagged, and warn.
+- **Are `Bat` and `bat` the same name?** We take them to differ, since codes may. So a household that's interviewed and listed under both counts twice, and a stratum that's spelled both ways is two strata, with other chances. Neither gets a warning. We could ignore case, or refuse such pairs.
+- **Is every other column of the interviews livestock?** We take it to be. So a `year` column is totaled, and a `households` column makes a second total of that name. An option could name the livestock.
 
 ## Rules that must always hold
 1. A household's chance is exactly the chance that the plan draws at least one of its camps.

@@ -43,7 +43,7 @@ The files are CSV in UTF-8. No two districts, and no two sites, may share a name
 An interview is flagged, and has no weight, if:
 - its site isn't on the list of sites, or isn't one of the household's camps
 - the plan draws nothing in its district or its stratum
-- the interviews come from more sites of its district, or more districts of its stratum, than the plan draws. All of the interviews there are flagged, until you remove the strays or correct the plan.
+- the interviews that pass those checks come from more sites of its district, or more districts of its stratum, than the plan draws. All of the interviews there are flagged, until you remove the strays or correct the plan.
 
 A household is counted at its first interview that isn't flagged, and its later ones are repeats. You're warned if a repeat reports different livestock, or if a household has a camp that isn't on the list of sites. Such a camp adds nothing to its chance.
 
@@ -54,13 +54,13 @@ You're also warned of:
 | Exit code | Meaning |
 |-|-|
 | 0 | Nothing was amiss. |
-| 1 | The results are complete, but have flags or warnings. Standard error sums them up, and the `note` column explains each one that's about an interview. |
+| 1 | The results are printed, but have flags or warnings. Standard error sums them up, and the `note` column explains each one that's about an interview. |
 | 2 | An option or a file is wrong, or the plan can't be carried out. There are no results. |
 | 3 | The output couldn't be written. |
 
 ## What's proved, and what's tested
 Proved, for a survey of any size, from the cells of the files to the exact results:
-- **Input.** If the files are accepted, each district, site, camp and interview is as its row says, and none is added or lost. Each draw is from all of the stratum's districts, or all of the district's sites.
+- **Input.** If the files are accepted, each district, site, camp and interview is as its row says, and none is added or lost. Every column of the interviews that has a heading, besides `household` and `site`, is a kind of livestock. Each draw is from all of the stratum's districts, or all of the district's sites.
 - **Chances.** A counted interview has its own household's chance: the share of possible samples that include at least one of its camps. Each camp that's on the list of sites counts once, in its own district and stratum. That chance is above 0, and at most 1.
 - **Weights.** Each weight is exactly the reciprocal of its chance.
 - **Flags.** An interview is flagged in just the cases listed above, and then has no weight. One sample could have produced all the interviews that aren't flagged. If one sample could have produced the whole survey, nothing is flagged.
@@ -72,7 +72,7 @@ Most of these claims are together in [src/survey.stet](src/survey.stet). They re
 Only tested:
 - That those formulas agree with listing the samples one by one.
 - That the totals, averaged over every sample, are the true ones.
-- Splitting the files into cells, which files are accepted or refused, and which columns are taken for livestock.
+- Giving each option's file its own role, splitting the files into cells, and which files are accepted or refused.
 - The reason that's given for a flag, the warnings and the exit codes.
 - Lowest terms, rounding and printing, including that each number goes in its own row and column.
 
