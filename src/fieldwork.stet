@@ -47,7 +47,6 @@ pub proof fn sound_survey_has_no_flags(
 
   sites = visited_sites(frame, camps, interviews)
   districts = visited_districts(frame, camps, interviews)
-  prove every name in districts { sample.districts.has(name) }
   prove every name, district in frame.districts {
     chosen_in(frame.site_places(), name, sites) <= district.sites.drawn
       and chosen_in(frame.district_places(), district.stratum.name, districts)

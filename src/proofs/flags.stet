@@ -78,7 +78,6 @@ proof fn adding_an_interview(
   districts = visited_districts(frame, camps, interviews[..at])
   if is_possible_alone(frame, camps, interviews[at]) and frame.district_of(site) is some(district) {
     prove visited_sites(frame, camps, interviews[..at + 1]) == sites + [site]
-    prove visited_districts(frame, camps, interviews[..at + 1]) == districts + [district.name]
     adding_a_place(
       before.sites_by_district,
       after.sites_by_district,
