@@ -33,6 +33,11 @@ pub fn Interviews.read(sheet: Sheet) -> Interviews {
     herd: herd_columns.map(column => sheet.count(row, column)),
   })
 
+  // Taking the names and the counts separately keeps the proof quick.
+  prove every at, row in sheet.rows {
+    sheet.says(row, "household", all[at].household) and sheet.says(row, "site", all[at].site)
+  }
+
   prove every kind, column in herd_columns { has_counts(sheet, column, all, kind) }
   Interviews { livestock: herd_columns.map(column => sheet.headings[column]), all }
 }
