@@ -38,6 +38,7 @@ pub fn Interviews.read(sheet: Sheet) -> Interviews {
     sheet.says(row, "household", all[at].household) and sheet.says(row, "site", all[at].site)
   }
 
+  // Each kind has the counts of the column that it was read from.
   prove every kind, column in herd_columns { has_counts(sheet, column, all, kind) }
   Interviews { livestock: herd_columns.map(column => sheet.headings[column]), all }
 }
