@@ -1,23 +1,25 @@
 # Notes
 
 ## Open questions
-- **How are districts and sites drawn?** SPEC.md doesn't say. We take both stages to be simple random draws without replacement, within strata if the plan has any. A survey that drew districts in proportion to their size, or sites systematically, has other chances and can't be stated.
-- **Who is flagged when the interviews only break the plan together?** If they come from more sites of a district, or more districts of a stratum, than the plan draws, nothing says which are the strays. We flag all of them in that district or stratum, so one stray can take a whole province out of the totals. With a list of the sites that were really drawn, only the strays would be flagged.
-- **Which herd counts when a household's two interviews disagree?** We take the first in the file that isn't flagged, and warn.
-- **Are `Bat` and `bat` the same name?** We take them to differ, since codes may. So a household that's interviewed and listed under both counts twice, and a stratum that's spelled both ways is two strata, with other chances. Neither gets a warning. We could ignore case, or refuse such pairs.
-- **Is every other column of the interviews livestock?** We take it to be. So a `year` column is totaled, and a `households` column makes a second total of that name. An option could name the livestock.
+None.
 
 ## Rules that must always hold
 1. A household's chance is exactly the chance that the plan draws at least one of its camps.
 2. A household reached at two camps counts once, in its chance and in the totals.
 3. Each weight is exactly the reciprocal of the chance.
 4. An interview that the plan could never have produced is flagged, and adds nothing to any total.
-5. Interviews that one sample could have produced are never flagged, and none of their households is left out.
+5. Interviews that one sample could have produced are never flagged, and none of their households is left out. If the drawn sites are given, it has to be that sample.
 6. The totals are fair: averaged over every sample that the plan could draw, they are the true totals of the households that it can reach.
+7. Given the drawn sites, a stray never counts, and never costs another interview its place in the totals.
+8. Giving the drawn sites never changes a counted household's chance or weight.
 
 ## Other rules
+- Both stages are simple random draws without replacement, within strata. A survey that drew districts in proportion to their size, or sites systematically, has other chances and can't be stated.
+- Where a household's herds disagree, the first in the file that isn't flagged counts, with a warning.
 - Names of households, sites, districts and strata must match exactly, including case, apart from spaces around them and whether a letter such as й is stored as one character or two. Headings match in any case, and kinds of livestock are printed in lower case.
-- Cells may be separated by commas, semicolons, tabs or bars. Blank rows are skipped, even above the headings. Any other row must have a cell for each heading. Extra columns are ignored, except in the interviews, where every one is livestock.
+- Cells may be separated by commas, semicolons, tabs or bars. Blank rows are skipped, even above the headings. Any other row must have a cell for each heading. Extra columns are ignored, except in the interviews, where every one is livestock unless `--livestock` names the kinds. Even ignored columns can't share a heading.
+- `--livestock` is split at every comma, so it can't name a heading that has one.
+- The drawn sites are refused unless the plan could draw them. Only the first fault is reported: a site's, then a district's, then a stratum's.
 - A count is a whole number from 0 to 2^56. A blank count is refused, and never taken for 0.
 - A plan that draws more districts or sites than there are is refused. It may draw none, and a district with no sites still takes part in its stratum's draw.
 - A site that's listed twice, or whose district isn't in the plan, is refused. A camp that's listed twice for a household counts once.
@@ -26,3 +28,4 @@
 - A household that has camps but no interview adds nothing to the results. The warning names the first ten.
 - Decimals are rounded once from the exact value, with ties to even: chances to 10 places, weights to 6 and totals to 2. The first total is always the number of households.
 - CSV output has names as they were given, in Unicode's composed form (NFC), with no escaping of spreadsheet formulas, so that it can be joined with the input.
+- The plain table pads every row to its longest cell, so one very long fraction can make it far larger than the CSV.
