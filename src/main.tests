@@ -9,6 +9,19 @@ const inputs = "--plan plan --sites sites --camps camps --interviews interviews"
 const one_flagged = "survey-weights: 1 interview flagged and given no weight\n"
 const weights_header = "household,site,status,chance,weight,chance_decimal,weight_decimal,note"
 
+const sound_camps =
+  "household,site\nBat,T1\nBat,T2\nDorj,T2\nTuya,C1\nTuya,T3\nSaran,O1\nSaran,K2\n"
+
+const sound_interviews = """
+  household,site,sheep,goats
+  Bat,T1,210,90
+  Bat,T2,210,90
+  Dorj,T2,80,45
+  Tuya,C1,150,120
+  Saran,O1,300,60
+
+  """
+
 fn with_example(scene: fn()) {
   scenarios.run(
     main,
@@ -169,5 +182,34 @@ test "a name is the same whether its й is stored as one character or two" with 
   with_example(() => {
     for file in ["camps", "interviews"] { write_file(file, "household,site\n{one},T1\n{two},T2\n") }
     expect run_command("{inputs} --csv weights") == CommandResult { stdout }
+  })
+}
+
+// Writes the example's camps and interviews without Bold, so that nothing is amiss.
+fn write_sound_survey() {
+  write_file("camps", sound_camps)
+  write_file("interviews", sound_interviews)
+}
+
+test "a household that's typed in two cases counts twice, with a warning" with scenarios {
+  (upper, lower) = each(("Bat", "bat"), ("Бат", "бат"))
+  stdout = "total,sampled,weighted\nhouseholds,5,13.25\nsheep,950,2475.00\ngoats,405,1050.00\n"
+  stderr = "survey-weights: names differ only in case: households {upper} and {lower}\n"
+  with_example(() => {
+    for (file, text) in [("camps", sound_camps), ("interviews", sound_interviews)] {
+      write_file(file, text.replace("Bat,T1", "{upper},T1").replace("Bat,T2", "{lower},T2"))
+    }
+
+    expect run_command("{inputs} --csv totals") == CommandResult { exit_code: 1, stdout, stderr }
+  })
+}
+
+test "a stratum that's typed in two cases is two strata, with a warning" with scenarios {
+  stdout = "total,sampled,weighted\nhouseholds,4,8.60\nsheep,740,1458.00\ngoats,315,645.00\n"
+  stderr = "survey-weights: names differ only in case: strata Zavkhan and zavkhan\n"
+  with_example(() => {
+    write_sound_survey()
+    write_file("plan", plan.replace("Zavkhan,1,Ider", "zavkhan,1,Ider"))
+    expect run_command("{inputs} --csv totals") == CommandResult { exit_code: 1, stdout, stderr }
   })
 }
