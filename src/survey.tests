@@ -430,3 +430,67 @@ test "a misspelled name never changes the results unnoticed" (seed: u64) {
     }
   }
 }
+
+test "names in another case never change the results unnoticed, in any of the files" (seed: u64) {
+  var rng = random.new(seed)
+  files = sound_files(edit rng)
+  sound = report.tables(survey_of(files))
+
+  // One kind of name is retyped, here and there, in all of the files at once.
+  letter = "rdsh"[each(0..4)]
+  for _ in 0..10 {
+    var retyped = copy files
+    for edit file in retyped {
+      letters = file.bytes.map(byte => {
+        if byte == letter and rng.below(2) == 0 { byte.upper_ascii() } else { byte }
+      })
+
+      file = letters.utf8_lossy()
+    }
+
+    survey = survey_of(retyped) catch _ { continue }  // A refusal is noticed.
+    expect not report.warnings(survey).is_empty() or report.tables(survey).lower_ascii() == sound
+  }
+}
+
+// The spellings in a row differ only in case.
+const spellings: List<List<Text>> = [["ab", "Ab", "AB"], ["өд", "Өд", "өД"], ["abc", "ABC", "aBc"]]
+
+data Name { row: Int, column: Int } where 0 <= row < 3 and 0 <= column < 3
+
+fn Name.text(self) -> Text { spellings[@row][@column] }
+
+fn clashes_among(kind: Str, names: [Name]) -> List<Text> {
+  Set.of(names.map(name => name.row)).keys().filter_map(row => {
+    used = Set.of(names.filter(name => name.row == row).map(name => name.text())).keys()
+    if used.size > 1 { "{kind} {used.join(" and ")}" } else { none }
+  })
+}
+
+test "just the names of one kind that are equal in lower case are pointed out" (seed: u64) {
+  var rng = random.new(seed)
+  var pool = List.filled_by(9, at => Name { row: at / 3, column: at % 3 })
+  [campers, interviewed, sites, districts, strata] = List.filled_by(5, _ => {
+    rng.shuffle(edit pool)
+    copy pool[..1 + rng.below(3)]
+  }) else panic("there are five lists")
+
+  // Strata take turns, and there may be too few districts for all of them.
+  plan = List.filled_by(
+    districts.size,
+    at => "{strata[at % strata.size].text()},0,{districts[at].text()},0",
+  )
+  survey = survey_of([
+    plan.join(" "),
+    sites.map(site => "{site.text()},{districts[0].text()}").join(" "),
+    campers.map(household => "{household.text()},ab").join(" "),
+    interviewed.map(household => "{household.text()},AB,0").join(" "),
+  ])
+
+  clashes = clashes_among("households", campers + interviewed)
+    + clashes_among("sites", sites)
+    + clashes_among("districts", districts)
+    + clashes_among("strata", strata.first_items(districts.size))
+  expect report.warnings(survey).first_where(warning => warning.contains("case"))
+    == if clashes.is_empty() { none } else { "names differ only in case: {clashes.join(", ")}" }
+}
