@@ -26,6 +26,7 @@ None.
 - An interview that's impossible by itself doesn't count toward too many sites or districts.
 - Fewer sites or districts with interviews than the plan draws is not a fault, since a site may be empty. Weights aren't adjusted for households that didn't answer.
 - A household that has camps but no interview adds nothing to the results. The warning names the first ten.
+- The warning about case gives ten names in all, each with all of its spellings: households first, then sites, districts and strata.
 - Decimals are rounded once from the exact value, with ties to even: chances to 10 places, weights to 6 and totals to 2. The first total is always the number of households.
 - CSV output has names as they were given, in Unicode's composed form (NFC), with no escaping of spreadsheet formulas, so that it can be joined with the input.
 - The plain table pads every row to its longest cell, so one very long fraction can make it far larger than the CSV.

@@ -213,3 +213,15 @@ test "a stratum that's typed in two cases is two strata, with a warning" with sc
     expect run_command("{inputs} --csv totals") == CommandResult { exit_code: 1, stdout, stderr }
   })
 }
+
+test "only the first ten names in two cases are given, whatever their kinds" with scenarios {
+  (count, ending) = each((9, "strata Zavkhan and zavkhan"), (10, "households h9 and H9, ..."))
+  rows = "household,site\n" + List.filled_by(count, at => "h{at},T1\nH{at},T1\n").join("")
+  first_nine = List.filled_by(9, at => "households h{at} and H{at}").join(", ")
+  with_example(() => {
+    for file in ["camps", "interviews"] { write_file(file, rows) }
+    write_file("plan", plan.replace("Zavkhan,1,Ider", "zavkhan,1,Ider"))
+    expect run_command(inputs).stderr
+      == "survey-weights: names differ only in case: {first_nine}, {ending}\n"
+  })
+}

@@ -26,12 +26,20 @@ pub fn warnings(survey: Survey) -> List<Text> {
   households = survey.uninterviewed()
   if not households.is_empty() {
     count = households.size.with_noun("household", "households")
-    names = households.first_items(max_names_in_warning).join(", ")
-    more = if households.size > max_names_in_warning { ", ..." } else { "" }
-    all.push("{count} with camps but no interview: {names}{more}")
+    all.push("{count} with camps but no interview: {first_names(households)}")
+  }
+
+  clashes = survey.case_clashes().map(clash => "{clash.kind} {clash.spellings.join(" and ")}")
+  if not clashes.is_empty() {
+    all.push("names differ only in case: {first_names(clashes)}")
   }
 
   all
+}
+
+fn first_names(names: [Text]) -> Text {
+  more = if names.size > max_names_in_warning { ", ..." } else { "" }
+  names.first_items(max_names_in_warning).join(", ") + more
 }
 
 // Returns a line for each kind of warning that any interview has.

@@ -1,4 +1,5 @@
 // Takes the four input files through to an outcome for each interview.
+import unicode
 import ./camps { Camps }
 import ./fieldwork { sound_survey_has_no_flags, unflagged_share_a_sample }
 import ./flags { fits_plan, flag_interviews }
@@ -106,4 +107,27 @@ pub fn Survey.warning(self, at: Size) -> Warning? {
 pub fn Survey.uninterviewed(self) -> List<Text> {
   interviewed = Set.of(@interviews.all.map(interview => interview.household))
   @camps.households().filter(household => not interviewed.has(household))
+}
+
+// Names of one kind that are equal in lower case. They stay distinct, since codes may differ only
+// in case, but they may be one name that was typed in several ways.
+pub data CaseClash { kind: Text, spellings: List<Text> }
+
+pub fn Survey.case_clashes(self) -> List<CaseClash> {
+  households = @camps.households() + @interviews.all.map(interview => interview.household)
+  case_clashes_among("households", households)
+    + case_clashes_among("sites", @frame.district_by_site.keys())
+    + case_clashes_among("districts", @frame.districts.keys())
+    + case_clashes_among("strata", @frame.districts.map((_, district) => district.stratum.name))
+}
+
+fn case_clashes_among(kind: Str, names: [Text]) -> List<CaseClash> {
+  Set.of(names)
+    .keys()
+    .group_by(name => unicode.lower(name))
+    .filter_map((_, spellings) => if spellings.size > 1 {
+      CaseClash { kind, spellings }
+    } else {
+      none
+    })
 }
