@@ -225,3 +225,11 @@ test "only the first ten names in two cases are given, whatever their kinds" wit
       == "survey-weights: names differ only in case: {first_nine}, {ending}\n"
   })
 }
+
+test "a column called households isn't taken for livestock" with scenarios {
+  with_example(() => {
+    write_file("interviews", sound_interviews.replace("goats", each("households", " Households")))
+    expect run_command("{inputs} --csv totals")
+      == refusal("interviews:1: households can't be a kind of livestock")
+  })
+}
