@@ -18,6 +18,9 @@ pub fn totals(interviews: Interviews, outcomes: [Outcome]) -> List<Total> {
     result[kind + 1].is_of(name, outcomes, interviews.all.map(interview => interview.herd[kind]))
   }
 
+  // No total can be mistaken for another.
+  claim result.all_distinct(each => each.quantity)
+
   var all: List<Total> = [total("households", outcomes, interviews.all.map(_ => Size(1)))]
   for kind, name in interviews.livestock {
     all.push(total(name, outcomes, interviews.all.map(interview => interview.herd[kind])))
