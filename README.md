@@ -35,7 +35,7 @@ In each stratum, such as a province, a fixed number of districts is drawn. In ea
 | `--plan` | `stratum`, `districts_drawn`, `district`, `sites_drawn` | district, **drawn or not**. `districts_drawn` is the same throughout a stratum. If there are no strata, give every row the same one. |
 | `--sites` | `site`, `district` | site that could have been drawn, **in every district** |
 | `--camps` | `household`, `site` | site where a household could have been reached, including where it was |
-| `--interviews` | `household`, `site`, and one for each kind of livestock | interview |
+| `--interviews` | `household`, `site`, and one for each kind of livestock, which can't be called `households` | interview |
 
 The files are CSV in UTF-8. No two districts, and no two sites, may share a name, so use codes where names repeat.
 

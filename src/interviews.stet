@@ -1,31 +1,20 @@
 // Who was interviewed where, and the livestock that they reported.
+import ./kinds { Kinds }
 import ./sheet { Sheet }
 
 pub data Interview { line: Size, household: Text, site: Text, herd: List<Size> }
 
-pub type Interviews { pub readonly livestock: List<Text>, pub readonly all: List<Interview> }
+pub type Interviews { pub readonly livestock: Kinds, pub readonly all: List<Interview> }
   // A herd has a count for each kind of livestock.
-  claim every interview in @all { interview.herd.size == @livestock.size }
+  claim every interview in @all { interview.herd.size == @livestock.names.size }
 
 // Every column besides the household and the site is a kind of livestock.
 pub fn Interviews.read(sheet: Sheet) -> Interviews {
   claim if succeeds { result.matches(sheet) }
 
   (household, site) = (sheet.column("household"), sheet.column("site"))
-  var herd_columns = List<Size>()
-  for column, heading in sheet.headings {
-    invariant every done in herd_columns { done < column }
-    invariant herd_columns.map(done => sheet.headings[done])
-      == sheet.headings[..column].filter(done => is_livestock(done))
-
-    if heading == "household" or heading == "site" { continue }
-    if not heading.is_empty() {
-      herd_columns.push(column)
-    } else if sheet.rows.any(row => not row.cells[column].is_empty()) {
-      fail sheet.error(sheet.header_line, "column {column + 1} has no heading")
-    }
-  }
-
+  livestock = other_columns(sheet)
+  herd_columns = livestock.names.map(kind => sheet.column(kind))
   all = sheet.rows.map(row => Interview {
     line: row.line,
     household: sheet.name(row, household),
@@ -40,7 +29,23 @@ pub fn Interviews.read(sheet: Sheet) -> Interviews {
 
   // Each kind has the counts of the column that it was read from.
   prove every kind, column in herd_columns { has_counts(sheet, column, all, kind) }
-  Interviews { livestock: herd_columns.map(column => sheet.headings[column]), all }
+  Interviews { livestock, all }
+}
+
+fn other_columns(sheet: Sheet) -> Kinds {
+  claim if succeeds {
+    result.names == sheet.headings.filter(heading => is_livestock(heading))
+  }
+
+  for column, heading in sheet.headings {
+    if heading.is_empty() and sheet.rows.any(row => not row.cells[column].is_empty()) {
+      fail sheet.error(sheet.header_line, "column {column + 1} has no heading")
+    }
+  }
+
+  Kinds(sheet.headings.filter(heading => not ["", "household", "site"].has(heading))) catch e {
+    fail sheet.error(sheet.header_line, e.problem)
+  }
 }
 
 // Whether there's one interview for each row, as that row says, and a kind of livestock for each
@@ -50,8 +55,8 @@ pub spec fn Interviews.matches(self, sheet: Sheet) -> Bool {
     and every at, row in sheet.rows {
       sheet.says(row, "household", @all[at].household) and sheet.says(row, "site", @all[at].site)
     }
-    and @livestock == sheet.headings.filter(heading => is_livestock(heading))
-    and every kind, name in @livestock {
+    and @livestock.names == sheet.headings.filter(heading => is_livestock(heading))
+    and every kind, name in @livestock.names {
       any column, heading in sheet.headings {
         heading == name and has_counts(sheet, column, @all, kind)
       }

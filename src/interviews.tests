@@ -4,7 +4,7 @@ import ./sheet { BadInput }
 test "the other columns are livestock, and an empty one is ignored" {
   expect Interviews.read(sheet_of("f", "sheep,site,household,yaks,", "40,a1,bat,0,"))
     == Interviews {
-      livestock: ["sheep", "yaks"],
+      livestock: Kinds(["sheep", "yaks"]),
       all: [Interview { line: 2, household: "bat", site: "a1", herd: [40, 0] }],
     }
 }

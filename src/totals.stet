@@ -12,9 +12,9 @@ pub data Total { quantity: Text, sampled: Integer, estimate: Fraction }
 // Returns the number of households, and then the total of each kind of livestock.
 pub fn totals(interviews: Interviews, outcomes: [Outcome]) -> List<Total> {
   proved require outcomes.size == interviews.all.size
-  claim result.size == interviews.livestock.size + 1
+  claim result.size == interviews.livestock.names.size + 1
   claim result[0].is_of("households", outcomes, interviews.all.map(_ => Size(1)))
-  claim every kind, name in interviews.livestock {
+  claim every kind, name in interviews.livestock.names {
     result[kind + 1].is_of(name, outcomes, interviews.all.map(interview => interview.herd[kind]))
   }
 
@@ -22,7 +22,7 @@ pub fn totals(interviews: Interviews, outcomes: [Outcome]) -> List<Total> {
   claim result.all_distinct(each => each.quantity)
 
   var all: List<Total> = [total("households", outcomes, interviews.all.map(_ => Size(1)))]
-  for kind, name in interviews.livestock {
+  for kind, name in interviews.livestock.names {
     all.push(total(name, outcomes, interviews.all.map(interview => interview.herd[kind])))
   }
 
