@@ -39,6 +39,8 @@ In each stratum, such as a province, a fixed number of districts is drawn. In ea
 
 The files are CSV in UTF-8. No two districts, and no two sites, may share a name, so use codes where names repeat.
 
+Every other column of the interviews is taken for livestock. If some aren't, such as `year` or `date`, name the kinds with `--livestock goats,sheep`. Their totals come in that order, and the other columns are ignored, also when a repeat is compared. Names match in any case, as headings do. One that's blank, given twice, not a column, or is `household`, `site` or `households` is refused.
+
 ## Flags and warnings
 An interview is flagged, and has no weight, if:
 - its site isn't on the list of sites, or isn't one of the household's camps

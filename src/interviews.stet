@@ -8,12 +8,13 @@ pub type Interviews { pub readonly livestock: Kinds, pub readonly all: List<Inte
   // A herd has a count for each kind of livestock.
   claim every interview in @all { interview.herd.size == @livestock.names.size }
 
-// Every column besides the household and the site is a kind of livestock.
-pub fn Interviews.read(sheet: Sheet) -> Interviews {
-  claim if succeeds { result.matches(sheet) }
+// Unless the kinds of livestock are `named`, every column besides the household and the site is
+// one.
+pub fn Interviews.read(sheet: Sheet, named: Kinds? = none) -> Interviews {
+  claim if succeeds { result.matches(sheet, named) }
 
   (household, site) = (sheet.column("household"), sheet.column("site"))
-  livestock = other_columns(sheet)
+  livestock = named else other_columns(sheet)
   herd_columns = livestock.names.map(kind => sheet.column(kind))
   all = sheet.rows.map(row => Interview {
     line: row.line,
@@ -49,13 +50,16 @@ fn other_columns(sheet: Sheet) -> Kinds {
 }
 
 // Whether there's one interview for each row, as that row says, and a kind of livestock for each
-// other heading, with that column's counts.
-pub spec fn Interviews.matches(self, sheet: Sheet) -> Bool {
+// one that's named, or else for each other heading, with that column's counts.
+pub spec fn Interviews.matches(self, sheet: Sheet, named: Kinds?) -> Bool {
   @all.size == sheet.rows.size
     and every at, row in sheet.rows {
       sheet.says(row, "household", @all[at].household) and sheet.says(row, "site", @all[at].site)
     }
-    and @livestock.names == sheet.headings.filter(heading => is_livestock(heading))
+    and match named {
+      some(kinds) => @livestock.names == kinds.names
+      none => @livestock.names == sheet.headings.filter(heading => is_livestock(heading))
+    }
     and every kind, name in @livestock.names {
       any column, heading in sheet.headings {
         heading == name and has_counts(sheet, column, @all, kind)

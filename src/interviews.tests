@@ -15,3 +15,13 @@ test "counts with no heading are refused" {
     ..,
   }
 }
+
+test "columns that aren't named are ignored, whatever they hold" {
+  (heading, cell) = (each("", "date", "households"), each("", "7", "-1", "2026-07-01"))
+  sheet = sheet_of("f", "sheep,{heading},site,household,yaks", "40,{cell},a1,bat,3")
+  livestock = Kinds(["yaks", "sheep"])
+  expect Interviews.read(sheet, livestock) == Interviews {
+    livestock,
+    all: [Interview { line: 2, household: "bat", site: "a1", herd: [3, 40] }],
+  }
+}

@@ -1,6 +1,7 @@
 import cli
 import io
 import system
+import ./kinds { BadKind, Kinds }
 import ./report
 import ./sheet { BadInput, Sheet }
 import ./survey { Survey }
@@ -12,12 +13,13 @@ data Options {
   sites: cli.File,       // site, district
   camps: cli.File,       // household, site: each site where the household could have been reached
   interviews: cli.File,  // household, site, and a column for each kind of livestock
+  livestock: Text?,      // the columns to total, as in goats,sheep, if not all of them
   csv: Table?,           // print just this table, as CSV
 }
 
 type Table = weights | totals
 
-Options is cli.Cli { csv as "--csv" }
+Options is cli.Cli { livestock as "--livestock KINDS", csv as "--csv" }
 
 const needs_a_look: u8 = 1
 const bad_input: u8 = 2
@@ -26,11 +28,13 @@ const output_lost: u8 = 3
 fn read_sheet(file: cli.File) -> Sheet { Sheet.parse(file.text(), io.read_text(file.path())) }
 
 fn read_survey(options: Options) -> Survey {
+  livestock = options.livestock.map(list => Kinds.parse(list))
   Survey.read(
     read_sheet(options.plan),
     read_sheet(options.sites),
     read_sheet(options.camps),
     read_sheet(options.interviews),
+    livestock,
   )
 }
 
@@ -45,6 +49,7 @@ fn main() -> u8 {
 
   survey = read_survey(options) catch e {
     return match e {
+      BadKind(kind) => complain(bad_input, "--livestock: {kind.problem}")
       BadInput(input) => complain(bad_input, "{input.file}:{input.line}: {input.problem}")
       io.Error(reason) => complain(bad_input, "{reason.unquoted()}")
     }

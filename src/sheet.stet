@@ -30,7 +30,7 @@ pub fn Sheet.parse(file: Str, text: Str) -> Sheet {
 fn parse_csv(file: Str, text: Str) -> Sheet {
   var reader = csv.reader(text, find_separator(text)), rows = List<Row>()
   header = next_row(edit reader) else Row { line: 1, cells: [] }
-  headings = header.cells.map(heading => unicode.lower(heading))
+  headings = header.cells.map(cell => as_heading(cell))
   named = headings.filter(heading => not heading.is_empty())
   if Set.of(named).size < named.size {
     fail csv.ParseError { line: header.line, kind: :duplicate_column }
@@ -68,13 +68,13 @@ fn count_key_headings(text: Str, separator: csv.Separator) -> Size {
   // With the wrong separator, quotes may seem to be out of place.
   header = next_row(edit reader) catch _ { return 0 }
   cells = header?.cells else return 0
-  cells.count(cell => key_headings.has(unicode.lower(cell)))
+  cells.count(cell => key_headings.has(as_heading(cell)))
 }
 
 // Returns the next row that isn't blank. A spreadsheet saves a blank row as a line of separators.
 fn next_row(edit reader: csv.Reader) -> Row? {
   while reader.next() {
-    cells: List<Text> = reader.row.map(cell => unicode.nfc(unicode.trim(cell)))
+    cells: List<Text> = reader.row.map(cell => as_cell(cell))
     if cells.any(cell => not cell.is_empty()) {
       return Row { line: reader.line, cells, spans_lines: reader.row.any(cell => cell.has('\n')) }
     }
@@ -82,6 +82,11 @@ fn next_row(edit reader: csv.Reader) -> Row? {
 
   none
 }
+
+fn as_cell(text: Str) -> Text { unicode.nfc(unicode.trim(text)) }
+
+// Returns the heading that this text stands for, however it was typed.
+pub fn as_heading(text: Str) -> Text { unicode.lower(as_cell(text)) }
 
 pub fn Sheet.error(self, line: Size, problem: Str) -> BadInput {
   BadInput { file: @file, line, problem }

@@ -5,6 +5,7 @@ import ./fieldwork { sound_survey_has_no_flags, unflagged_share_a_sample }
 import ./flags { fits_plan, flag_interviews }
 import ./frame { Frame }
 import ./interviews { Interviews }
+import ./kinds { Kinds }
 import ./sheet { Sheet }
 import ./weights { Outcome, is_chance_of, weigh }
 
@@ -54,17 +55,18 @@ pub fn Survey.read(
   sites: Sheet,
   camps_sheet: Sheet,
   interviews_sheet: Sheet,
+  livestock: Kinds? = none,
 ) -> Survey {
   // The rules above are about what's in these files.
   claim if succeeds {
     result.frame.matches(plan, sites)
       and result.camps.matches(camps_sheet)
-      and result.interviews.matches(interviews_sheet)
+      and result.interviews.matches(interviews_sheet, livestock)
   }
 
   frame = Frame.read(plan, sites)
   camps = Camps.read(camps_sheet)
-  interviews = Interviews.read(interviews_sheet)
+  interviews = Interviews.read(interviews_sheet, livestock)
   outcomes = weigh(frame, camps, interviews.all, flag_interviews(frame, camps, interviews.all))
   proof unflagged_share_a_sample(frame, camps, interviews.all)
   prove every sample: fieldwork.Sample {
