@@ -1,5 +1,6 @@
 // Checks the rules against a model that lists every sample of a small country, one by one.
 import random
+import ./drawn { Drawn }
 import ./fraction { Fraction }
 import ./helpers { sheet_of }
 import ./report
@@ -493,4 +494,27 @@ test "just the names of one kind that are equal in lower case are pointed out" (
     + clashes_among("strata", strata.first_items(districts.size))
   expect report.warnings(survey).first_where(warning => warning.contains("case"))
     == if clashes.is_empty() { none } else { "names differ only in case: {clashes.join(", ")}" }
+}
+
+fn drawn_sheet(sites: Int) -> Sheet {
+  sheet_of("drawn", "site", members(sites).map(site => "s{site}").join(" "))
+}
+
+test "a set of sites is accepted as drawn just if it's one of the samples" (seed: u64) {
+  var rng = random.new(seed)
+  country = Country(edit rng)
+  (samples, frame) = (country.samples(), country.survey([]).frame)
+  listed = country.districts.sum(district => district.sites)
+  for size in 0..=members(listed).size {
+    for sites in subsets(listed, size) {
+      is_accepted = {
+        _ = Drawn.read(drawn_sheet(sites), frame)
+        true
+      } catch _ {
+        false
+      }
+
+      expect is_accepted == samples.any(sample => sample.sites == sites)
+    }
+  }
 }
