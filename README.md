@@ -36,18 +36,25 @@ In each stratum, such as a province, a fixed number of districts is drawn. In ea
 | `--sites` | `site`, `district` | site that could have been drawn, **in every district** |
 | `--camps` | `household`, `site` | site where a household could have been reached, including where it was |
 | `--interviews` | `household`, `site`, and one for each kind of livestock, which can't be called `households` | interview |
+| `--drawn`, which is optional | `site` | site that was really drawn, **even if nobody was found there** |
 
 The files are CSV in UTF-8. No two districts, and no two sites, may share a name, so use codes where names repeat.
 
 Every other column of the interviews is taken for livestock. If some aren't, such as `year` or `date`, name the kinds with `--livestock goats,sheep`. Their totals come in that order, and the other columns are ignored, also when a repeat is compared. Names match in any case, as headings do. One that's blank, given twice, not a column, or is `household`, `site` or `households` is refused.
 
+The drawn sites have to be a sample that the plan could draw, or they're refused:
+- Each is on the list of sites, and appears once.
+- A district that has any of them has exactly `sites_drawn`.
+- A stratum has exactly `districts_drawn` such districts. It may fall short by at most the number of its districts that draw no sites, since those can't show.
+
 ## Flags and warnings
 An interview is flagged, and has no weight, if:
 - its site isn't on the list of sites, or isn't one of the household's camps
 - the plan draws nothing in its district or its stratum
-- the interviews that pass those checks come from more sites of its district, or more districts of its stratum, than the plan draws. All of the interviews there are flagged, until you remove the strays or correct the plan.
+- with `--drawn`, its site wasn't drawn
+- without `--drawn`, the interviews that pass the first two checks come from more sites of its district, or more districts of its stratum, than the plan draws. All of the interviews there are flagged, until you give the drawn sites, remove the strays or correct the plan.
 
-A household is counted at its first interview that isn't flagged, and its later ones are repeats. You're warned if a repeat reports different livestock, or if a household has a camp that isn't on the list of sites. Such a camp adds nothing to its chance.
+A household is counted at its first interview that isn't flagged, and its later ones are repeats. Its chance comes from all of its camps, drawn or not. You're warned if a repeat reports different livestock, or if a household has a camp that isn't on the list of sites. Such a camp adds nothing to its chance.
 
 You're also warned of:
 - households that have camps but no interview. If one is a misspelling of another, that other has lost a camp, and its weight may be too high.

@@ -1,7 +1,8 @@
-// Finds the interviews that the plan could never have produced.
+// Finds the interviews that the plan could never have produced, or that its real sample didn't.
 part flag_rule, proofs/flags
 
 import ./camps { Camps }
+import ./drawn { Drawn }
 import ./frame { District, Frame }
 import ./interviews { Interview }
 import ./places { Place, chosen_in, set_counts_chosen }
@@ -14,6 +15,7 @@ pub type Flag =
   | not_a_camp
   | no_districts_drawn(stratum: Text)
   | no_sites_drawn(district: Text)
+  | not_drawn
   | too_many_districts(Excess)
   | too_many_sites(Excess)
 
@@ -23,6 +25,7 @@ pub fn Flag.reason(self) -> Text {
     :not_a_camp => "the site isn't one of the household's camps"
     :no_districts_drawn(stratum) => "the plan draws no districts in {stratum}"
     :no_sites_drawn(district) => "the plan draws no sites in {district}"
+    :not_drawn => "the site wasn't drawn"
     :too_many_districts(excess) => excess.reason("districts")
     :too_many_sites(excess) => excess.reason("sites")
   }
@@ -58,6 +61,15 @@ pub fn flag_interviews(frame: Frame, camps: Camps, interviews: [Interview]) -> L
   }
 
   flags
+}
+
+// Returns the interview's flag when the drawn sites are known. No other interview bears on it.
+pub fn flag_given_drawn(frame: Frame, camps: Camps, drawn: Drawn, interview: Interview) -> Flag? {
+  claim (result is none)
+    == (is_possible_alone(frame, camps, interview) and drawn.sites.has(interview.site))
+
+  if flag_alone(frame, camps, interview) is some(flag) { return flag }
+  if drawn.sites.has(interview.site) { none } else { :not_drawn }
 }
 
 // Flags an interview that no sample could produce, whatever the other interviews are.

@@ -7,12 +7,13 @@ import ./sheet { BadInput, Sheet }
 import ./survey { Survey }
 
 // Computes each household's exact chance of being surveyed, its weight, and weighted livestock
-// totals, from four CSV files.
+// totals, from CSV files.
 data Options {
   plan: cli.File,        // stratum, districts_drawn, district, sites_drawn
   sites: cli.File,       // site, district
   camps: cli.File,       // household, site: each site where the household could have been reached
   interviews: cli.File,  // household, site, and a column for each kind of livestock
+  drawn: cli.File?,      // site: each site that was really drawn, so that only strays are flagged
   livestock: Text?,      // the columns to total, as in goats,sheep, if not all of them
   csv: Table?,           // print just this table, as CSV
 }
@@ -35,6 +36,7 @@ fn read_survey(options: Options) -> Survey {
     read_sheet(options.camps),
     read_sheet(options.interviews),
     livestock,
+    options.drawn.map(file => read_sheet(file)),
   )
 }
 

@@ -4,7 +4,7 @@ import unicode
 
 const separators: List<csv.Separator> = [',', ';', '|', '\t']
 
-// Each of the four files has two of these.
+// The drawn sites have one of these, and each other file has two.
 const key_headings: List<Text> = ["stratum", "district", "site", "household"]
 
 pub data BadInput { file: Text, line: Size, problem: Text }

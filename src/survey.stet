@@ -1,8 +1,9 @@
-// Takes the four input files through to an outcome for each interview.
+// Takes the input files through to an outcome for each interview.
 import unicode
 import ./camps { Camps }
+import ./drawn { Drawn }
 import ./fieldwork { sound_survey_has_no_flags, unflagged_share_a_sample }
-import ./flags { fits_plan, flag_interviews }
+import ./flags { fits_plan, flag_given_drawn, flag_interviews, is_possible_alone }
 import ./frame { Frame }
 import ./interviews { Interviews }
 import ./kinds { Kinds }
@@ -14,17 +15,23 @@ pub type Survey {
   pub readonly frame: Frame,
   pub readonly camps: Camps,
   pub readonly interviews: Interviews,
+  pub readonly drawn: Drawn?,
   pub readonly outcomes: List<Outcome>,
   pub readonly file_warnings: List<Text>,
 }
   claim @outcomes.size == @interviews.all.size
   // The flags follow their rule.
   claim every at, interview in @interviews.all {
-    (@outcomes[at] is not :flagged(_)) == fits_plan(@frame, @camps, @interviews.all, interview)
+    (@outcomes[at] is not :flagged(_)) == match @drawn {
+      none => fits_plan(@frame, @camps, @interviews.all, interview)
+      some(drawn) =>
+        is_possible_alone(@frame, @camps, interview) and drawn.sites.has(interview.site)
+    }
   }
-  // Nothing is flagged if the plan could have produced it all.
+  // Without the drawn sites, nothing is flagged if the plan could have produced it all.
   claim every sample: fieldwork.Sample {
-    if sample.follows(@frame)
+    if @drawn is none
+        and sample.follows(@frame)
         and every interview in @interviews.all { sample.produces(@frame, @camps, interview) } {
       every outcome in @outcomes { outcome is not :flagged(_) }
     }
@@ -56,6 +63,7 @@ pub fn Survey.read(
   camps_sheet: Sheet,
   interviews_sheet: Sheet,
   livestock: Kinds? = none,
+  drawn_sheet: Sheet? = none,
 ) -> Survey {
   // The rules above are about what's in these files.
   claim if succeeds {
@@ -67,7 +75,13 @@ pub fn Survey.read(
   frame = Frame.read(plan, sites)
   camps = Camps.read(camps_sheet)
   interviews = Interviews.read(interviews_sheet, livestock)
-  outcomes = weigh(frame, camps, interviews.all, flag_interviews(frame, camps, interviews.all))
+  drawn = drawn_sheet.map(sheet => Drawn.read(sheet, frame))
+  flags = match drawn {
+    none => flag_interviews(frame, camps, interviews.all)
+    some(known) => interviews.all.map(interview => flag_given_drawn(frame, camps, known, interview))
+  }
+
+  outcomes = weigh(frame, camps, interviews.all, flags)
   proof unflagged_share_a_sample(frame, camps, interviews.all)
   prove every sample: fieldwork.Sample {
     if sample.follows(frame)
@@ -83,8 +97,9 @@ pub fn Survey.read(
     sites.warning,
     camps_sheet.warning,
     interviews_sheet.warning,
+    drawn_sheet?.warning,
   ].filter_map(warning => warning)
-  Survey { frame, camps, interviews, outcomes, file_warnings }
+  Survey { frame, camps, interviews, drawn, outcomes, file_warnings }
 }
 
 // What the statistician should look into, though the results are complete without it.

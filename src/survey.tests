@@ -137,13 +137,14 @@ fn Country.files(self, visits: [Visit]) -> [Text; 4] {
   [plan, sites, camps, interviews.join(" ")]
 }
 
-fn survey_of(files: [Text; 4]) -> Survey {
+fn survey_of(files: [Text; 4], drawn: Sheet? = none) -> Survey {
   [plan, sites, camps, interviews] = files
   Survey.read(
     sheet_of("plan", "stratum,districts_drawn,district,sites_drawn", plan),
     sheet_of("sites", "site,district", sites),
     sheet_of("camps", "household,site", camps),
     sheet_of("interviews", "household,site,sheep", interviews),
+    drawn_sheet: drawn,
   )
 }
 
@@ -516,5 +517,47 @@ test "a set of sites is accepted as drawn just if it's one of the samples" (seed
 
       expect is_accepted == samples.any(sample => sample.sites == sites)
     }
+  }
+}
+
+fn Country.survey_given(self, sample: Sample, visits: [Visit]) -> Survey {
+  survey_of(@files(visits), drawn_sheet(sample.sites))
+}
+
+test "given the drawn sites, the totals are those of the same survey without its strays" (
+  seed: u64,
+) {
+  var rng = random.new(seed)
+  country = Country(edit rng)
+  samples = country.samples()
+  sample = samples[rng.below(samples.size)]
+  var visits = country.visits(sample) + country.stray_visits(edit rng)
+  for edit visit in visits { visit.extra_sheep = rng.below(2) }
+  rng.shuffle(edit visits)
+
+  survey = country.survey_given(sample, visits)
+  var sound = List<Visit>()
+  for at, visit in visits {
+    reason = if survey.outcomes[at] is :flagged(flag) { flag.reason() } else { "" }
+    if country.could_produce([sample], [visit]) {
+      expect reason == ""
+      sound.push(visit)
+    } else if country.could_produce(samples, [visit]) {
+      expect reason == "the site wasn't drawn"
+    } else {
+      expect reason == country.flag_reason(samples, visits, visit)
+    }
+  }
+
+  expect report.totals_csv(survey) == report.totals_csv(country.survey(sound))
+}
+
+test "giving the drawn sites never changes a chance or a weight" (seed: u64) {
+  var rng = random.new(seed)
+  country = Country(edit rng)
+  for sample in country.samples() {
+    visits = country.visits(sample)
+    expect report.tables(country.survey_given(sample, visits))
+      == report.tables(country.survey(visits))
   }
 }
