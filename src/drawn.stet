@@ -1,12 +1,23 @@
 // The sites that were really drawn.
+part proofs/drawn
+
+import ./camps { one_for_each_site }
 import ./counting { count_each }
+import ./fieldwork { Sample }
 import ./frame { District, Frame }
+import ./places { Place, chosen_in, topped_up, topping_up_meets_quotas }
 import ./sheet { Sheet }
 
 pub type Drawn { pub readonly sites: Set<Text> }
 
 // Fails unless the plan could draw just these sites.
 pub fn Drawn.read(sheet: Sheet, frame: Frame) -> Drawn {
+  claim if succeeds {
+    result.matches(sheet)
+      and is_sample(frame, result.sites.keys())
+      and every site in result.sites { frame.district_by_site.has(site) }
+  }
+
   column = sheet.column("site")
   var sites = Set<Text>()
   for row in sheet.rows {
@@ -22,20 +33,45 @@ pub fn Drawn.read(sheet: Sheet, frame: Frame) -> Drawn {
   Drawn { sites }
 }
 
+// Whether there's one site for each row, as that row says.
+pub spec fn Drawn.matches(self, sheet: Sheet) -> Bool {
+  @sites.size == sheet.rows.size
+    and every at, site in @sites.keys() { sheet.says(sheet.rows[at], "site", site) }
+}
+
+// Whether these are just the sites of a sample that the plan could draw.
+pub spec fn is_sample(frame: Frame, sites: [Text]) -> Bool {
+  any sample: Sample { sample.follows(frame) and sample.sites == sites }
+}
+
 fn problem_with(sites: Set<Text>, frame: Frame) -> Text? {
+  claim (result is none) == is_sample(frame, sites.keys())
+
+  proof samples_have_planned_counts(frame, sites.keys())
   site_counts = count_each(sites.keys().filter_map(site => frame.district_name(site)))
+  prove every name: Text {
+    (site_counts.get(name) else 0) == chosen_in(frame.site_places(), name, sites.keys())
+  } by {
+    sites_are_counted(frame, sites.keys(), name)
+  }
+
   for name, district in frame.districts {
-    if site_counts.get(name) is some(count) and count != district.sites.drawn {
+    count = site_counts.get(name) else 0
+    if count > 0 and count != district.sites.drawn {
       found = count.with_noun("site", "sites")
       return "{found} drawn in {name}, but the plan draws {district.sites.drawn}"
     }
   }
 
   // A district that draws no sites may have been drawn, though nothing shows it.
-  districts = frame.districts.values()
-  shown = count_by_stratum(districts.filter(district => site_counts.has(district.name)))
-  hidden = count_by_stratum(districts.filter(district => district.sites.drawn == 0))
-  for district in districts {
+  shown = count_by_stratum(frame, district => (site_counts.get(district.name) else 0) > 0)
+  hidden = count_by_stratum(frame, district => district.sites.drawn == 0)
+  prove every stratum: Text {
+    (shown.get(stratum) else 0) == shown_in(frame, sites.keys(), stratum)
+  }
+
+  prove every stratum: Text { (hidden.get(stratum) else 0) == hidden_in(frame, stratum) }
+  for _, district in frame.districts {
     (stratum, wanted) = (district.stratum.name, district.stratum.districts.drawn)
     count = shown.get(stratum) else 0
     if count > wanted or count + (hidden.get(stratum) else 0) < wanted {
@@ -47,6 +83,15 @@ fn problem_with(sites: Set<Text>, frame: Frame) -> Text? {
   none
 }
 
-fn count_by_stratum(districts: [District]) -> Map<Text, Size> {
-  count_each(districts.map(district => district.stratum.name))
+fn count_by_stratum(frame: Frame, counts: pure fn(District) -> Bool) -> Map<Text, Size> {
+  claim every stratum: Text {
+    (result.get(stratum) else 0) == frame.districts.values()
+      .count(district => district.stratum.name == stratum and counts(district))
+  }
+
+  count_each(
+    frame.districts.values()
+      .filter(district => counts(district))
+      .map(district => district.stratum.name)
+  )
 }

@@ -3,6 +3,7 @@
 part proofs/fieldwork
 
 import ./camps { Camps }
+import ./drawn { Drawn, is_sample }
 import ./flags { fits_plan, has_room, is_possible_alone, visited_districts, visited_sites }
 import ./frame { District, Frame }
 import ./interviews { Interview }
@@ -76,4 +77,21 @@ pub proof fn unflagged_share_a_sample(frame: Frame, camps: Camps, interviews: [I
   sample_around_follows(frame, districts, sites)
   sample = sample_around(frame, districts, sites)
   prove every interview in kept { sample.produces(frame, camps, interview) }
+}
+
+// Given the drawn sites, that sample is the real one.
+pub proof fn drawn_share_a_sample(
+  frame: Frame,
+  camps: Camps,
+  drawn: Drawn,
+  interviews: [Interview],
+) {
+  require is_sample(frame, drawn.sites.keys())
+  claim any sample: Sample {
+    sample.follows(frame) and every interview in interviews {
+      if is_possible_alone(frame, camps, interview) and drawn.sites.has(interview.site) {
+        sample.produces(frame, camps, interview)
+      }
+    }
+  }
 }

@@ -1,8 +1,8 @@
 // Takes the input files through to an outcome for each interview.
 import unicode
 import ./camps { Camps }
-import ./drawn { Drawn }
-import ./fieldwork { sound_survey_has_no_flags, unflagged_share_a_sample }
+import ./drawn { Drawn, drawn_sites_are_drawable, is_sample }
+import ./fieldwork { drawn_share_a_sample, sound_survey_has_no_flags, unflagged_share_a_sample }
 import ./flags { fits_plan, flag_given_drawn, flag_interviews, is_possible_alone }
 import ./frame { Frame }
 import ./interviews { Interviews }
@@ -20,6 +20,7 @@ pub type Survey {
   pub readonly file_warnings: List<Text>,
 }
   claim @outcomes.size == @interviews.all.size
+  claim if @drawn is some(drawn) { is_sample(@frame, drawn.sites.keys()) }
   // The flags follow their rule.
   claim every at, interview in @interviews.all {
     (@outcomes[at] is not :flagged(_)) == match @drawn {
@@ -34,6 +35,13 @@ pub type Survey {
         and sample.follows(@frame)
         and every interview in @interviews.all { sample.produces(@frame, @camps, interview) } {
       every outcome in @outcomes { outcome is not :flagged(_) }
+    }
+  }
+  // With them, just the strays are flagged, whatever the other interviews are.
+  claim if @drawn is some(drawn) {
+    every at, interview in @interviews.all {
+      (@outcomes[at] is not :flagged(_))
+        == (drawn.sites.has(interview.site) and @camps.has(interview.household, interview.site))
     }
   }
   // The plan could have produced all that isn't flagged.
@@ -70,6 +78,10 @@ pub fn Survey.read(
     result.frame.matches(plan, sites)
       and result.camps.matches(camps_sheet)
       and result.interviews.matches(interviews_sheet, livestock)
+      and match result.drawn {
+        none => drawn_sheet is none
+        some(drawn) => drawn_sheet is some(sheet) and drawn.matches(sheet)
+      }
   }
 
   frame = Frame.read(plan, sites)
@@ -82,7 +94,13 @@ pub fn Survey.read(
   }
 
   outcomes = weigh(frame, camps, interviews.all, flags)
-  proof unflagged_share_a_sample(frame, camps, interviews.all)
+  proof if drawn is some(known) {
+    drawn_sites_are_drawable(frame, known.sites.keys())
+    drawn_share_a_sample(frame, camps, known, interviews.all)
+  } else {
+    unflagged_share_a_sample(frame, camps, interviews.all)
+  }
+
   prove every sample: fieldwork.Sample {
     if sample.follows(frame)
         and every interview in interviews.all { sample.produces(frame, camps, interview) } {

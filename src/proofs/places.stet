@@ -65,6 +65,10 @@ proof fn topping_up_in_turn(places: [Place], quotas: [Int], chosen: [Text], coun
 
   spec drawn = topped_up_from_first(places, quotas, chosen, count)
   claim every name in chosen { drawn.has(name) }
+  claim every name in drawn {
+    chosen.has(name) or any place in places { place.name == name }
+  }
+
   claim every at, place in places { chosen_in(places, place.area, drawn) <= quotas[at] }
   claim every at in 0..count {
     drawn.has(places[at].name) or chosen_in(places, places[at].area, drawn) == quotas[at]
@@ -94,6 +98,10 @@ pub proof fn topping_up_meets_quotas(places: [Place], quotas: [Int], chosen: [Te
 
   spec drawn = topped_up(places, quotas, chosen)
   claim every name in chosen { drawn.has(name) }
+  claim every name in drawn {
+    chosen.has(name) or any place in places { place.name == name }
+  }
+
   claim every at, place in places { chosen_in(places, place.area, drawn) == quotas[at] }
 
   topping_up_in_turn(places, quotas, chosen, places.size)
