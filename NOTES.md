@@ -17,7 +17,7 @@ None.
 - Both stages are simple random draws without replacement, within strata. A survey that drew districts in proportion to their size, or sites systematically, has other chances and can't be stated.
 - Where a household's herds disagree, the first in the file that isn't flagged counts, with a warning.
 - Names of households, sites, districts and strata must match exactly, including case, apart from spaces around them and whether a letter such as й is stored as one character or two. Headings match in any case, and kinds of livestock are printed in lower case.
-- Cells may be separated by commas, semicolons, tabs or bars. Blank rows are skipped, even above the headings. Any other row must have a cell for each heading. Extra columns are ignored, except in the interviews, where every one is livestock unless `--livestock` names the kinds. Even ignored columns can't share a heading.
+- Cells may be separated by commas, semicolons, tabs or bars. In a file of one column, a name may have a comma without quotes. Blank rows are skipped, even above the headings. Any other row must have a cell for each heading. Extra columns are ignored, except in the interviews, where every one is livestock unless `--livestock` names the kinds. Even ignored columns can't share a heading.
 - `--livestock` is split at every comma, so it can't name a heading that has one.
 - The drawn sites are refused unless the plan could draw them. Only the first fault is reported: a site's, then a district's, then a stratum's.
 - A count is a whole number from 0 to 2^56. A blank count is refused, and never taken for 0.

@@ -57,9 +57,21 @@ fn parse_csv(file: Str, text: Str) -> Sheet {
 }
 
 // The separator is the one that brings out the headings, since the others may be just as common.
+// Any of them brings out a lone heading, and then it's one that doesn't split a name.
 fn find_separator(text: Str) -> csv.Separator {
-  separators.max_by(separator => count_key_headings(text, separator))
-    else panic("there are separators")
+  separators.max_by(separator => {
+    count = count_key_headings(text, separator)
+    (count, count == 1 and is_one_column(text, separator))
+  }) else panic("there are separators")
+}
+
+fn is_one_column(text: Str, separator: csv.Separator) -> Bool {
+  var reader = csv.reader(text, separator)
+  loop {
+    next = next_row(edit reader) catch _ { return false }
+    row = next else return true
+    if row.cells.size > 1 { return false }
+  }
 }
 
 fn count_key_headings(text: Str, separator: csv.Separator) -> Size {

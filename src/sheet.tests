@@ -106,3 +106,14 @@ test "a file reads back as it was written, whatever other separators its cells h
   expect sheet.headings == headings
   expect sheet.rows == [Row { line: 2, cells }]
 }
+
+test "a file of one column reads back, whatever separator its cells have" {
+  (name, blank) = ("Khujirt{each(",", ";", "\t", "|")} 1", each("", " "))
+  quote = each("", "\"")
+  sheet = Sheet.parse("a.csv", "Site\nT1\n{blank}\n{quote}{name}{quote}\n")
+  expect sheet.rows.map(row => row.cells) == [["T1"], [name]]
+}
+
+test "a blank row in a file of one column may be a line of commas" {
+  expect Sheet.parse("a.csv", "site\n,,\nT1\n").rows == [Row { line: 3, cells: ["T1"] }]
+}
