@@ -72,22 +72,24 @@ You're also warned of:
 
 ## What's proved, and what's tested
 Proved, for a survey of any size, from the cells of the files to the exact results:
-- **Input.** If the files are accepted, each district, site, camp and interview is as its row says, and none is added or lost. Every column of the interviews that has a heading, besides `household` and `site`, is a kind of livestock. Each draw is from all of the stratum's districts, or all of the district's sites.
-- **Chances.** A counted interview has its own household's chance: the share of possible samples that include at least one of its camps. Each camp that's on the list of sites counts once, in its own district and stratum. That chance is above 0, and at most 1.
+- **Input.** If the files are accepted, each district, site, camp and interview is as its row says, and none is added or lost. The kinds of livestock are those that were named, in that order, or else every column of the interviews that has a heading, besides `household` and `site`. Each draw is from all of the stratum's districts, or all of the district's sites.
+- **Drawn sites.** If they're accepted, they are just those in their file, each on the list of sites, and they are a sample that the plan could draw. The check of their counts refuses no such sample.
+- **Chances.** A counted interview has its own household's chance: the share of possible samples that include at least one of its camps. Each camp that's on the list of sites counts once, in its own district and stratum. That chance is above 0, and at most 1. All of this holds with or without `--drawn`.
 - **Weights.** Each weight is exactly the reciprocal of its chance.
-- **Flags.** An interview is flagged in just the cases listed above, and then has no weight. One sample could have produced all the interviews that aren't flagged. If one sample could have produced the whole survey, nothing is flagged.
+- **Flags.** An interview is flagged in just the cases listed above, and then has no weight. One sample could have produced all the interviews that aren't flagged. Without `--drawn`, nothing is flagged if one sample could have produced the whole survey. With it, an interview is flagged just if its site wasn't drawn or isn't one of the household's camps, whatever the other interviews are.
 - **Counting once.** A household is counted at its first interview that isn't flagged, and at no other.
-- **Totals.** There's one for the households, and one for each kind of livestock, from that kind's own counts. `sampled` is the sum of the counted interviews' amounts. Before it's rounded, `weighted` is exactly the sum of those amounts divided by their chances.
+- **Totals.** There's one for the households, and one for each kind of livestock, from that kind's own counts. No two share a name. `sampled` is the sum of the counted interviews' amounts. Before it's rounded, `weighted` is exactly the sum of those amounts divided by their chances.
 
 Most of these claims are together in [src/survey.stet](src/survey.stet). They rest on two definitions: [src/fieldwork.stet](src/fieldwork.stet) says what a possible sample is, for the flags, and [src/samples.stet](src/samples.stet) has formulas that count the samples, for the chances.
 
 Only tested:
 - That those formulas agree with listing the samples one by one.
 - That the totals, averaged over every sample, are the true ones.
-- Giving each option's file its own role, splitting the files into cells, and which files are accepted or refused.
+- Giving each option's file its own role, splitting the files into cells and `--livestock` into names, and otherwise which files are accepted or refused.
+- That a survey with no strays prints the same with `--drawn` as without it.
 - The reason that's given for a flag, the warnings and the exit codes.
 - Lowest terms, rounding and printing, including that each number goes in its own row and column.
 
-The tests list every sample of small generated countries, and check the chances, the flags and the printed results against that list, also when the interviews break the plan. A script checks a survey of 20,000 households by another method. By hand, 250,000 households and as many sites took about 4 seconds and 500 MB.
+The tests list every sample of small generated countries, and check the chances, the flags and the printed results against that list, also when the interviews break the plan. A script checks a survey of 20,000 households by another method, and then again with `--drawn` and a stray at every camp that wasn't drawn. By hand, 250,000 households and as many sites took about 4 seconds and 500 MB.
 
 The proofs are about runs that finish, and don't rule out a crash. Checked on every run: reducing a fraction leaves no remainder, no denominator is 0, and a household never uses more sites or districts than there are. A bug in one of those would stop the program.

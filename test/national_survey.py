@@ -71,12 +71,14 @@ def write(path, header, rows):
         csv.writer(file).writerows([header, *rows])
 
 
-def run(table):
+def run(table, *options, exit_code=0):
     files = [f"--{each}={each}.csv" for each in ["plan", "sites", "camps", "interviews"]]
     start = time.monotonic()
-    output = subprocess.check_output([os.environ["PROGRAM"], *files, "--csv", table], text=True)
-    print(f"{table}: {time.monotonic() - start:.1f} s")
-    return list(csv.DictReader(io.StringIO(output)))
+    command = [os.environ["PROGRAM"], *files, *options, "--csv", table]
+    result = subprocess.run(command, stdout=subprocess.PIPE, text=True)
+    assert result.returncode == exit_code, result.returncode
+    print(table, *options, f"took {time.monotonic() - start:.1f} s")
+    return list(csv.DictReader(io.StringIO(result.stdout)))
 
 
 camps = [camps_around(rng.choice(sample)) for _ in range(HOUSEHOLDS)]
@@ -113,7 +115,8 @@ for row in counted:
 
 weights = [Decimal(each.denominator) / each.numerator for each in chances]
 columns = [[1] * HOUSEHOLDS, *zip(*herds)]
-assert run("totals") == [
+totals = run("totals")
+assert totals == [
     {
         "total": quantity,
         "sampled": str(sum(amounts)),
@@ -121,3 +124,21 @@ assert run("totals") == [
     }
     for quantity, amounts in zip(["households", *LIVESTOCK], columns)
 ]
+
+# Now each camp that wasn't drawn gets a stray interview, ahead of the real ones.
+strays = [(h, site) for h, sites in enumerate(camps) for site in sites if site not in sampled]
+write("drawn.csv", ["site"], [(name(site),) for site in sample])
+write(
+    "interviews.csv",
+    ["household", "site", "date", *LIVESTOCK],
+    [(h, name(site), "", *[1] * len(LIVESTOCK)) for h, site in strays]
+    + [(h, name(site), "2026-07-01", *herds[h]) for h, site in interviews],
+)
+
+options = ["--drawn=drawn.csv", "--livestock=camels,sheep"]
+rows = run("weights", *options, exit_code=1)
+assert [row["note"] for row in rows if row["status"] == "flagged"] == (
+    ["the site wasn't drawn"] * len(strays)
+)
+assert [row for row in rows if row["status"] == "counted"] == counted
+assert run("totals", *options, exit_code=1) == [totals[0], totals[5], totals[1]]
