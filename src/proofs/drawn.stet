@@ -111,9 +111,4 @@ pub proof fn drawn_sites_are_drawable(frame: Frame, sites: [Text]) {
       district.stratum.districts.drawn > 0 and district.sites.drawn > 0
     }
   }
-
-  samples_have_planned_counts(frame, sites)
-  prove every site in sites {
-    if frame.district_of(site) is some(district) { is_shown(frame, sites, district.name) }
-  }
 }

@@ -51,13 +51,6 @@ pub spec fn is_within_quotas(places: [Place], quotas: [Int], chosen: [Text]) -> 
     and every at, place in places { chosen_in(places, place.area, chosen) <= quotas[at] }
 }
 
-proof fn choosing_one_more(places: [Place], chosen: [Text], at: Int, area: Text) {
-  require places.all_distinct(place => place.name), 0 <= at < places.size
-  claim chosen_in(places, area, chosen + [places[at].name])
-    == chosen_in(places, area, chosen)
-      + Int(places[at].area == area and not chosen.has(places[at].name))
-}
-
 // A place is only passed over if its area is full.
 proof fn topping_up_in_turn(places: [Place], quotas: [Int], chosen: [Text], count: Int) {
   require places.all_distinct(place => place.name), is_within_quotas(places, quotas, chosen)
@@ -76,18 +69,7 @@ proof fn topping_up_in_turn(places: [Place], quotas: [Int], chosen: [Text], coun
 
   decreases count
 
-  if count > 0 {
-    topping_up_in_turn(places, quotas, chosen, count - 1)
-    so_far = topped_up_from_first(places, quotas, chosen, count - 1)
-    next = places[count - 1]
-    prove every place in places {
-      chosen_in(places, place.area, so_far + [next.name])
-        == chosen_in(places, place.area, so_far)
-          + Int(next.area == place.area and not so_far.has(next.name))
-    } by {
-      choosing_one_more(places, so_far, count - 1, place.area)
-    }
-  }
+  if count > 0 { topping_up_in_turn(places, quotas, chosen, count - 1) }
 }
 
 pub proof fn topping_up_meets_quotas(places: [Place], quotas: [Int], chosen: [Text]) {
