@@ -12,6 +12,8 @@ None.
 6. The totals are fair: averaged over every sample that the plan could draw, they are the true totals of the households that it can reach.
 7. Given the drawn sites, a stray never counts, and never costs another interview its place in the totals.
 8. Giving the drawn sites never changes a counted household's chance or weight.
+9. The variances are fair: averaged over every sample that the plan could draw, and before rounding, each is exactly the true variance of its weighted total. If the plan gets the warning that errors may be too high, it's at least that.
+10. Asking for errors never changes a chance, a weight, a flag or a total.
 
 ## Other rules
 - Both stages are simple random draws without replacement, within strata. A survey that drew districts in proportion to their size, or sites systematically, has other chances and can't be stated.
@@ -27,6 +29,8 @@ None.
 - Fewer sites or districts with interviews than the plan draws is not a fault, since a site may be empty. Weights aren't adjusted for households that didn't answer.
 - A household that has camps but no interview adds nothing to the results. The warning names the first ten.
 - The warning about case gives ten names in all, each with all of its spellings: households first, then sites, districts and strata.
-- Decimals are rounded once from the exact value, with ties to even: chances to 10 places, weights to 6 and totals to 2. The first total is always the number of households.
+- Decimals are rounded once from the exact value, with ties to even: chances to 10 places, weights to 6, and totals and the five columns of `--errors` to 2. The first total is always the number of households.
+- The warning about a negative variance names every such total, and not just ten.
+- The warning that errors may be too high gives ten places in all, each as `stratum X` or `district Y`, since the two may share a name. A stratum's place in the plan's order is that of its first row.
 - CSV output has names as they were given, in Unicode's composed form (NFC), with no escaping of spreadsheet formulas, so that it can be joined with the input.
 - The plain table pads every row to its longest cell, so one very long fraction can make it far larger than the CSV.
