@@ -61,7 +61,7 @@ fn district_miss_chance(district: DistrictCamps) -> Fraction {
 // This starts from the districts that the household doesn't use, and adds those that it does, one
 // at a time. `tops[taken] / bottom` is the chance of a miss among the districts so far, if `taken`
 // of the stratum's draws go to districts that are still to be added.
-fn stratum_miss_chance(stratum: StratumCamps) -> Fraction {
+pub fn stratum_miss_chance(stratum: StratumCamps) -> Fraction {
   claim result.equals(stratum_misses(stratum), stratum_samples(stratum))
 
   count = stratum.used.size

@@ -26,6 +26,13 @@ pub fn Fraction.plus(self, other: Fraction) -> Fraction {
   )
 }
 
+pub fn Fraction.minus(self, other: Fraction) -> Fraction {
+  Fraction(
+    @numerator.mul(other.denominator).sub(other.numerator.mul(@denominator)),
+    @denominator.mul(other.denominator),
+  )
+}
+
 pub fn Fraction.times(self, other: Fraction) -> Fraction {
   Fraction(@numerator.mul(other.numerator), @denominator.mul(other.denominator))
 }

@@ -6,6 +6,7 @@ fn ratio(top: Int, bottom: Int) -> Fraction {
 
 test "arithmetic is exact, and reduces to lowest terms" {
   expect ratio(1, 6).plus(ratio(1, 3)).reduced().exact_text() == "1/2"
+  expect ratio(1, 6).minus(ratio(1, 2)).reduced().exact_text() == "-1/3"
   expect ratio(2, 3).times(ratio(9, 2)).reduced().exact_text() == "3"
   expect ratio(2, 7).complement().exact_text() == "5/7"
   expect ratio(2, 7).reciprocal().exact_text() == "7/2"

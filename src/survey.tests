@@ -3,6 +3,7 @@ import random
 import ./drawn { Drawn }
 import ./fraction { Fraction }
 import ./helpers { sheet_of }
+import ./joint { Spread, joint_chance }
 import ./report
 import ./totals { totals }
 
@@ -559,5 +560,26 @@ test "giving the drawn sites never changes a chance or a weight" (seed: u64) {
     visits = country.visits(sample)
     expect report.tables(country.survey_given(sample, visits))
       == report.tables(country.survey(visits))
+  }
+}
+
+fn share_reaching_both(samples: [Sample], a: Household, b: Household) -> Int {
+  share_reaching(samples.filter(sample => (sample.sites & a.camps) != 0), b.camps)
+}
+
+test "a joint chance is the share of the samples that reach both households" (seed: u64) {
+  var rng = random.new(seed)
+  country = Country(edit rng)
+  (samples, survey) = (country.samples(), country.survey([]))
+  whole = samples.sum(sample => sample.share)
+  spreads =
+    List.filled_by(household_count, at => Spread(survey.camps.by_stratum("h{at}", survey.frame)))
+  for first, a in country.households {
+    for second, b in country.households {
+      shared = members(a.camps & b.camps).filter_map(site => survey.frame.district_name("s{site}"))
+      joint = joint_chance(spreads[first], spreads[second], shared)
+      expect joint.numerator.mul_int(whole)
+        == joint.denominator.mul_int(share_reaching_both(samples, a, b))
+    }
   }
 }
