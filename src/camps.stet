@@ -51,6 +51,11 @@ fn Camps.of(self, household: Str) -> List<Text> {
   if @by_household.get(household) is some(sites) { sites.keys() } else { [] }
 }
 
+// Returns the household's camps that are on the list of sites.
+pub fn Camps.listed(self, household: Str, frame: Frame) -> List<Text> {
+  @of(household).filter(site => frame.district_of(site) is not none)
+}
+
 // Returns the household's camps that aren't on the list of sites, and so can't be drawn.
 pub fn Camps.unlisted(self, household: Str, frame: Frame) -> List<Text> {
   @of(household).filter(site => frame.district_of(site) is none)

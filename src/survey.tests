@@ -1,4 +1,5 @@
 // Checks the rules against a model that lists every sample of a small country, one by one.
+import big { Integer }
 import random
 import ./drawn { Drawn }
 import ./fraction { Fraction }
@@ -6,6 +7,7 @@ import ./helpers { sheet_of }
 import ./joint { Spread, joint_chance }
 import ./report
 import ./totals { totals }
+import ./variance { exact_variance }
 
 const stratum_count = 2
 const district_count = 4
@@ -581,5 +583,102 @@ test "a joint chance is the share of the samples that reach both households" (se
       expect joint.numerator.mul_int(whole)
         == joint.denominator.mul_int(share_reaching_both(samples, a, b))
     }
+  }
+}
+
+// Returns a country with many households of few camps, so that some have the same camps, some have
+// as many in each district but at other sites, and some have no stratum in common.
+fn crowded_country(edit rng: random.Rng) -> Country {
+  var country = Country(edit rng)
+  for _ in 0..rng.below(12) {
+    var camps = 0
+    for _ in 0..=rng.below(3) { camps |= 1 << rng.below(site_count) }
+    country.households.push(Household { camps, sheep: rng.below(3) * rng.below(250) })
+  }
+
+  country
+}
+
+fn quotient(top: Int, bottom: Int) -> Fraction {
+  Fraction(Integer.from_int(top), Integer.from_int(bottom))
+}
+
+// The households are the first total, and the sheep are the second.
+fn Household.amount(self, total: Int) -> Int {
+  if total == 0 { 1 } else { @sheep }
+}
+
+// Adds up the variance one ordered pair at a time, with chances that come from the samples.
+fn variance_by_pairs(samples: [Sample], counted: [Household], total: Int) -> Fraction {
+  whole = samples.sum(sample => sample.share)
+  var variance = Fraction.whole(0)
+  for a in counted {
+    for b in counted {
+      weights =
+        quotient(whole * whole, share_reaching(samples, a.camps) * share_reaching(samples, b.camps))
+      factor = weights.plus(quotient(-whole, share_reaching_both(samples, a, b)))
+      amounts = Fraction.whole(a.amount(total) * b.amount(total))
+      variance = variance.plus(factor.times(amounts)).reduced()
+    }
+  }
+
+  variance
+}
+
+test "a variance is the sum over each pair of counted households, and no others" (seed: u64) {
+  var rng = random.new(seed)
+  country = crowded_country(edit rng)
+  samples = country.samples()
+  sample = samples[rng.below(samples.size)]
+
+  // A stray or a repeat reports other sheep than the interview that counts.
+  var visits = country.visits(sample)
+  rng.shuffle(edit visits)
+  extras = country.stray_visits(edit rng).map(visit => Visit { ..visit, extra_sheep: 1 })
+  survey = country.survey_given(sample, visits + extras)
+  counted = country.households.filter(household => (household.camps & sample.sites) != 0)
+  for total in 0..2 {
+    expect exact_variance(survey, total).reduced() == variance_by_pairs(samples, counted, total)
+  }
+}
+
+// Whether there are two sites that can each be drawn, but never together.
+fn keeps_sites_apart(samples: [Sample]) -> Bool {
+  drawable =
+    members((1 << site_count) - 1).filter(site => samples.any(sample => has(sample.sites, site)))
+  drawable.any(
+    a => drawable.any(
+      b => samples.all(sample => not (has(sample.sites, a) and has(sample.sites, b)))
+    )
+  )
+}
+
+test "averaged over every sample, a variance is the true one, or more if sites are kept apart" (
+  seed: u64,
+) {
+  var rng = random.new(seed)
+  country = crowded_country(edit rng)
+  samples = country.samples()
+  whole = samples.sum(sample => sample.share)
+  surveys = samples.map(sample => country.survey(country.visits(sample)))
+  reachable = country.households.filter(household => share_reaching(samples, household.camps) > 0)
+  for total in 0..2 {
+    truth = Fraction.whole(reachable.sum(household => household.amount(total)))
+    var excess = Fraction.whole(0)
+    for at, survey in surveys {
+      error = totals(survey.interviews, survey.outcomes)[total].estimate.minus(truth)
+      difference = exact_variance(survey, total).minus(error.times(error))
+      excess = excess.plus(difference.times(quotient(samples[at].share, whole))).reduced()
+    }
+
+    // The true variance takes off the amounts' product for each pair that no sample can show.
+    unseen = reachable.sum(a => {
+      reachable
+        .filter(b => share_reaching_both(samples, a, b) == 0)
+        .sum(b => a.amount(total) * b.amount(total))
+    })
+
+    expect excess == Fraction.whole(unseen)
+    expect unseen == 0 or keeps_sites_apart(samples)
   }
 }
