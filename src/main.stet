@@ -1,6 +1,7 @@
 import cli
 import io
 import system
+import ./errors { errors_of }
 import ./kinds { BadKind, Kinds }
 import ./report
 import ./sheet { BadInput, Sheet }
@@ -15,6 +16,7 @@ data Options {
   interviews: cli.File,  // household, site, and a column for each kind of livestock
   drawn: cli.File?,      // site: each site that was really drawn, so that only strays are flagged
   livestock: Text?,      // the columns to total, as in goats,sheep, if not all of them
+  errors: Bool,          // add each total's variance, standard error and 95% interval
   csv: Table?,           // print just this table, as CSV
 }
 
@@ -57,16 +59,17 @@ fn main() -> u8 {
     }
   }
 
+  errors = if options.errors and options.csv != :weights { errors_of(survey) } else { none }
   output = match options.csv {
-    none => report.tables(survey)
+    none => report.tables(survey, errors)
     some(:weights) => report.weights_csv(survey)
-    some(:totals) => report.totals_csv(survey)
+    some(:totals) => report.totals_csv(survey, errors)
   }
 
   io.write_stdout(output) catch e {
     return complain(output_lost, "the output is incomplete: {e}")
   }
 
-  warnings = report.warnings(survey)
+  warnings = report.warnings(survey, errors)
   if warnings.is_empty() { 0 } else { complain(needs_a_look, warnings.join("; ")) }
 }

@@ -1,27 +1,37 @@
 // Lays out the results, as tables to read or as CSV.
+import big { Integer }
 import csv
 import unicode
+import ./errors { Errors }
+import ./fraction { Fraction }
 import ./survey { Survey, Warning }
 import ./totals { totals }
 
 const chance_places = 10
 const weight_places = 6
 const total_places = 2
+const error_headings: List<Text> = ["variance", "standard_error", "cv_percent", "low_95", "high_95"]
 const max_names_in_warning = 10
 
 // A table's headings, and then its rows.
 type Rows = List<List<Text>>
 
-pub fn tables(survey: Survey) -> Text {
+pub fn tables(survey: Survey, errors: List<Errors>? = none) -> Text {
   weights =
     unicode.format_table(weight_rows(survey), [:left, :left, :left, :left, :left, :right, :right])
-  weights + "\n" + unicode.format_table(total_rows(survey), [:left, :right, :right])
+  rows = total_rows(survey, errors)
+  alignments =
+    List<unicode.Align>.filled_by(rows[0].size, at => if at == 0 { :left } else { :right })
+  weights + "\n" + unicode.format_table(rows, alignments)
 }
 
 pub fn weights_csv(survey: Survey) -> Text { to_csv(weight_rows(survey)) }
-pub fn totals_csv(survey: Survey) -> Text { to_csv(total_rows(survey)) }
 
-pub fn warnings(survey: Survey) -> List<Text> {
+pub fn totals_csv(survey: Survey, errors: List<Errors>? = none) -> Text {
+  to_csv(total_rows(survey, errors))
+}
+
+pub fn warnings(survey: Survey, errors: List<Errors>? = none) -> List<Text> {
   var all = survey.file_warnings + interview_warnings(survey)
   households = survey.uninterviewed()
   if not households.is_empty() {
@@ -34,6 +44,14 @@ pub fn warnings(survey: Survey) -> List<Text> {
     all.push("names differ only in case: {first_names(clashes)}")
   }
 
+  if errors is some(each_total) { all.append(error_warnings(each_total)) }
+  all
+}
+
+fn error_warnings(errors: [Errors]) -> List<Text> {
+  var all = List<Text>()
+  negative = errors.filter(each => each.margin is none).map(each => each.quantity)
+  if not negative.is_empty() { all.push("negative variance: {negative.join(", ")}") }
   all
 }
 
@@ -100,11 +118,30 @@ fn note(survey: Survey, at: Size) -> Text {
   }
 }
 
-fn total_rows(survey: Survey) -> Rows {
+fn total_rows(survey: Survey, errors: List<Errors>?) -> Rows {
   var rows: Rows = [["total", "sampled", "weighted"]]
   for total in totals(survey.interviews, survey.outcomes) {
     rows.push([total.quantity, "{total.sampled}", total.estimate.to_fixed(total_places)])
   }
 
+  if errors is some(each_total) {
+    rows[0].extend(error_headings)
+    for at, each in each_total { rows[at + 1].append(error_cells(each)) }
+  }
+
   rows
 }
+
+fn error_cells(errors: Errors) -> List<Text> {
+  variance = from_hundredths(errors.variance.abs())
+  margin = errors.margin else return ["-{variance}", "", "", "", ""]
+  [
+    variance,
+    from_hundredths(margin.standard_error),
+    margin.cv_percent.map(percent => from_hundredths(percent)) else "",
+    from_hundredths(margin.low_95),
+    from_hundredths(margin.high_95),
+  ]
+}
+
+fn from_hundredths(count: Integer) -> Text { Fraction(count, Integer.from_int(100)).to_fixed(2) }

@@ -1,0 +1,49 @@
+// How far each total may be off by the luck of the draw.
+import big { Integer }
+import ./fraction { Fraction }
+import ./surd { round_surd }
+import ./survey { Survey }
+import ./totals { Total, totals }
+import ./variance { exact_variance }
+
+// Each number is in hundredths, and was rounded once from its exact value. There's no margin if the
+// variance is below 0, even if it rounds to 0.
+pub data Errors { quantity: Text, variance: Integer, margin: Margin? }
+pub data Margin { standard_error: Integer, cv_percent: Integer?, low_95: Integer, high_95: Integer }
+
+// A 95% interval reaches 1.96 standard errors to each side.
+const reach_in_hundredths = 196
+
+// Returns the errors of each total, in the order of the totals.
+pub fn errors_of(survey: Survey) -> List<Errors> {
+  all = totals(survey.interviews, survey.outcomes)
+  List.filled_by(all.size, at => Errors(all[at], exact_variance(survey, at)))
+}
+
+fn Errors.new(total: Total, variance: Fraction) -> Errors {
+  hundredths = variance.numerator.mul_int(100).div_rounded(variance.denominator, :half_even)
+  Errors {
+    quantity: total.quantity,
+    variance: hundredths else panic("a denominator isn't 0"),
+    margin: if variance.numerator.sign() < 0 { none } else { Margin(total, variance) },
+  }
+}
+
+fn Margin.new(total: Total, variance: Fraction) -> Margin {
+  require not variance.numerator.negative
+
+  zero = Fraction.whole(0)
+  weighted = total.estimate.times(Fraction.whole(100))
+  seen = total.sampled.mul_int(100)
+  low = round_surd(weighted, Fraction.whole(-reach_in_hundredths), variance)
+  Margin {
+    standard_error: round_surd(zero, Fraction.whole(100), variance),
+    cv_percent: if total.estimate.numerator.sign() > 0 {
+      round_surd(zero, total.estimate.reciprocal().times(Fraction.whole(100 * 100)), variance)
+    } else {
+      none
+    },
+    low_95: if low.compare(seen) < 0 { seen } else { low },
+    high_95: round_surd(weighted, Fraction.whole(reach_in_hundredths), variance),
+  }
+}
