@@ -543,3 +543,48 @@ test "if nobody is counted, every variance is 0" with scenarios {
       == CommandResult { exit_code: 1, stdout, stderr: one_flagged }
   })
 }
+
+const too_high = "survey-weights: errors may be too high, since some sites are never drawn together"
+
+test "a plan that keeps sites apart gets a warning, unless no errors are printed" with scenarios {
+  totals = """
+    {errors_header}
+    households,4,9.05,10.51,3.24,35.82,4.00,15.40
+    sheep,740,1593.00,261075.98,510.96,32.08,740.00,2594.47
+
+    """
+  weights = """
+    {weights_header}
+    Bat,T1,counted,5/9,9/5,0.5555555556,1.800000,
+    Bat,T2,repeat,,,,,counted on line 2
+    Dorj,T2,counted,1/3,3,0.3333333333,3.000000,
+    Tuya,C1,counted,1/2,2,0.5000000000,2.000000,
+    Saran,O1,counted,4/9,9/4,0.4444444444,2.250000,
+
+    """
+  stderr = "{too_high}: stratum Zavkhan, "
+    + "district Chuluut, district Khangai, district Otgon, district Ider\n"
+  with_example(() => {
+    write_sound_survey()
+    expect run_command("{inputs} --livestock sheep --errors --csv totals")
+      == CommandResult { exit_code: 1, stdout: totals, stderr }
+    expect run_command("{inputs} --errors --csv weights") == CommandResult { stdout: weights }
+  })
+}
+
+test "the first ten places that keep sites apart are named, strata first" with scenarios {
+  (count, ending) = each((8, ""), (9, ", ..."))
+  names = List.filled_by(count, at => "d{9 - at}")
+  first_eight = names[..8].map(name => "district {name}").join(", ")
+  with_example(() => {
+    // Z's first row comes before A's, though that district draws no sites.
+    write_survey(
+      names.map(name => "M,2,{name},1 ").join("") + "Z,1,z0,0 A,1,a1,1 A,1,a2,1 Z,1,z1,1 Z,1,z2,1",
+      names.map(name => "{name}x,{name} {name}y,{name} ").join("") + "a1,a1 a2,a2 z1,z1 z2,z2",
+      "",
+      "household,site",
+    )
+    expect run_command("{inputs} --errors").stderr
+      == "{too_high}: stratum Z, stratum A, {first_eight}{ending}\n"
+  })
+}

@@ -4,6 +4,8 @@ import csv
 import unicode
 import ./errors { Errors }
 import ./fraction { Fraction }
+import ./frame { Frame }
+import ./single_draws { single_draw_districts, single_draw_strata }
 import ./survey { Survey, Warning }
 import ./totals { totals }
 
@@ -44,14 +46,23 @@ pub fn warnings(survey: Survey, errors: List<Errors>? = none) -> List<Text> {
     all.push("names differ only in case: {first_names(clashes)}")
   }
 
-  if errors is some(each_total) { all.append(error_warnings(each_total)) }
+  if errors is some(each_total) { all.append(error_warnings(survey.frame, each_total)) }
   all
 }
 
-fn error_warnings(errors: [Errors]) -> List<Text> {
+fn error_warnings(frame: Frame, errors: [Errors]) -> List<Text> {
   var all = List<Text>()
   negative = errors.filter(each => each.margin is none).map(each => each.quantity)
   if not negative.is_empty() { all.push("negative variance: {negative.join(", ")}") }
+
+  places = single_draw_strata(frame).map(name => "stratum {name}")
+    + single_draw_districts(frame).map(name => "district {name}")
+  if not places.is_empty() {
+    all.push(
+      "errors may be too high, since some sites are never drawn together: {first_names(places)}"
+    )
+  }
+
   all
 }
 

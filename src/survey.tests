@@ -2,6 +2,7 @@
 import big { Integer }
 import random
 import ./drawn { Drawn }
+import ./errors { errors_of }
 import ./fraction { Fraction }
 import ./helpers { sheet_of }
 import ./joint { Spread, joint_chance }
@@ -681,4 +682,36 @@ test "averaged over every sample, a variance is the true one, or more if sites a
     expect excess == Fraction.whole(unseen)
     expect unseen == 0 or keeps_sites_apart(samples)
   }
+}
+
+test "errors may be too high just if the plan keeps sites apart, whoever is interviewed" (
+  seed: u64,
+) {
+  var rng = random.new(seed)
+  country = Country(edit rng)
+  survey = country.survey(country.stray_visits(edit rng))
+  warnings = report.warnings(survey, errors_of(survey))
+  expect warnings.any(warning => warning.starts_with("errors may be too high"))
+    == keeps_sites_apart(country.samples())
+}
+
+test "asking for errors never changes a chance, a weight, a flag or a total" (seed: u64) {
+  var rng = random.new(seed)
+  country = crowded_country(edit rng)
+  samples = country.samples()
+  strays = country.stray_visits(edit rng)
+  survey = country.survey(
+    country.visits(samples[rng.below(samples.size)]) + copy strays.first_items(rng.below(3))
+  )
+  errors = errors_of(survey)
+  (without, with_errors) = (report.tables(survey), report.tables(survey, errors))
+  expect with_errors.lines().size == without.lines().size
+  for at, line in without.lines() {
+    is_total = at > survey.outcomes.size + 1
+    longer = with_errors.lines()[at]
+    expect if is_total { longer.starts_with("{line}  ") } else { longer == line }
+  }
+
+  before = report.warnings(survey)
+  expect report.warnings(survey, errors).first_items(before.size) == before
 }
