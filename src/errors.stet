@@ -4,7 +4,7 @@ import ./fraction { Fraction }
 import ./surd { round_surd }
 import ./survey { Survey }
 import ./totals { Total, totals }
-import ./variance { exact_variance }
+import ./variance { exact_variance, variance_bounds }
 
 // Each number is in hundredths, and was rounded once from its exact value. There's no margin if the
 // variance is below 0, even if it rounds to 0.
@@ -14,10 +14,21 @@ pub data Margin { standard_error: Integer, cv_percent: Integer?, low_95: Integer
 // A 95% interval reaches 1.96 standard errors to each side.
 const reach_in_hundredths = 196
 
-// Returns the errors of each total, in the order of the totals.
-pub fn errors_of(survey: Survey) -> List<Errors> {
+// This leaves the bounds very close, even on a variance of the largest counts.
+const usual_bits = 256
+
+// Returns the errors of each total, in the order of the totals. `bits` only affects the speed.
+//
+// Each number moves just one way as the variance grows. So if both of the variance's bounds give
+// the same errors, its exact value does too, and that's only needed at or very near a tie or 0.
+pub fn errors_of(survey: Survey, bits: Size = usual_bits) -> List<Errors> {
   all = totals(survey.interviews, survey.outcomes)
-  List.filled_by(all.size, at => Errors(all[at], exact_variance(survey, at)))
+  bounds = variance_bounds(survey, bits)
+  List.filled_by(all.size, at => {
+    errors = Errors(all[at], bounds[at].lowest())
+    if errors == Errors(all[at], bounds[at].highest()) { return errors }
+    Errors(all[at], exact_variance(survey, at))
+  })
 }
 
 fn Errors.new(total: Total, variance: Fraction) -> Errors {

@@ -8,7 +8,7 @@ import ./helpers { sheet_of }
 import ./joint { Spread, joint_chance }
 import ./report
 import ./totals { totals }
-import ./variance { exact_variance }
+import ./variance { exact_variance, variance_bounds }
 
 const stratum_count = 2
 const district_count = 4
@@ -714,4 +714,22 @@ test "asking for errors never changes a chance, a weight, a flag or a total" (se
 
   before = report.warnings(survey)
   expect report.warnings(survey, errors).first_items(before.size) == before
+}
+
+test "a variance is within its bounds, and how close they are never changes the errors" (
+  seed: u64,
+) {
+  var rng = random.new(seed)
+  country = crowded_country(edit rng)
+  samples = country.samples()
+  survey = country.survey(country.visits(samples[rng.below(samples.size)]))
+  errors = errors_of(survey)
+  for bits in 0..40 by 3 {
+    expect errors_of(survey, bits) == errors
+    for total, bounds in variance_bounds(survey, bits) {
+      exact = exact_variance(survey, total)
+      expect exact.minus(bounds.lowest()).numerator.sign() >= 0
+      expect bounds.highest().minus(exact).numerator.sign() >= 0
+    }
+  }
 }
