@@ -1,7 +1,7 @@
 // How far each total may be off by the luck of the draw.
 import big { Integer }
 import ./fraction { Fraction }
-import ./surd { round_surd }
+import ./surd { Ratio, Surd, ratio_of, round_surd }
 import ./survey { Survey }
 import ./totals { Total, totals }
 import ./variance { exact_variance, variance_bounds }
@@ -32,24 +32,37 @@ pub fn errors_of(survey: Survey, bits: Size = usual_bits) -> List<Errors> {
 }
 
 fn Errors.new(total: Total, variance: Fraction) -> Errors {
+  claim big.is_rounded_quotient(
+    result.variance.value(),
+    100 * variance.numerator.value(),
+    variance.denominator.value(),
+    :half_even,
+  )
+
+  claim (result.margin is none) == (variance.numerator.value() < 0)
+  claim if result.margin is some(margin) { margin.is_of(total, variance) }
+
   hundredths = variance.numerator.mul_int(100).div_rounded(variance.denominator, :half_even)
   Errors {
     quantity: total.quantity,
     variance: hundredths else panic("a denominator isn't 0"),
-    margin: if variance.numerator.sign() < 0 { none } else { Margin(total, variance) },
+    margin: if variance.sign() < 0 { none } else { Margin(total, variance) },
   }
 }
 
 fn Margin.new(total: Total, variance: Fraction) -> Margin {
   require not variance.numerator.negative
+  claim result.is_of(total, variance)
 
   zero = Fraction.whole(0)
   weighted = total.estimate.times(Fraction.whole(100))
   seen = total.sampled.mul_int(100)
   low = round_surd(weighted, Fraction.whole(-reach_in_hundredths), variance)
+  spec rounded_low = Whole { value: low.value() }
+  prove rounded_low.value == low.value()
   Margin {
     standard_error: round_surd(zero, Fraction.whole(100), variance),
-    cv_percent: if total.estimate.numerator.sign() > 0 {
+    cv_percent: if total.estimate.sign() > 0 {
       round_surd(zero, total.estimate.reciprocal().times(Fraction.whole(100 * 100)), variance)
     } else {
       none
@@ -57,4 +70,28 @@ fn Margin.new(total: Total, variance: Fraction) -> Margin {
     low_95: if low.compare(seen) < 0 { seen } else { low },
     high_95: round_surd(weighted, Fraction.whole(reach_in_hundredths), variance),
   }
+}
+
+// Unlike an Int that a claim says exists, this may have any size.
+spec data Whole { value: Int }
+
+// Whether each number is the nearest hundredth to the one that this total and variance give.
+spec fn Margin.is_of(self, total: Total, variance: Fraction) -> Bool {
+  opaque
+  (Ratio { top, bottom }, radicand) = (ratio_of(total.estimate), ratio_of(variance))
+  (zero, weighted) = (Ratio { top: 0, bottom: 1 }, Ratio { top: 100 * top, bottom })
+  error = Surd { base: zero, multiple: Ratio { top: 100, bottom: 1 }, radicand }
+  percent = Surd { base: zero, multiple: Ratio { top: 10_000 * bottom, bottom: top }, radicand }
+  low = Surd { base: weighted, multiple: Ratio { top: -196, bottom: 1 }, radicand }
+  high = Surd { base: weighted, multiple: Ratio { top: 196, bottom: 1 }, radicand }
+  error.rounds_to(@standard_error.value())
+    and match @cv_percent {
+      some(cv) => top > 0 and percent.rounds_to(cv.value())
+      none => top <= 0
+    }
+    and any rounded: Whole {
+      low.rounds_to(rounded.value)
+        and @low_95.value() == max(rounded.value, 100 * total.sampled.value())
+    }
+    and high.rounds_to(@high_95.value())
 }

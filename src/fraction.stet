@@ -19,6 +19,13 @@ pub fn Fraction.new(take numerator: Integer, take denominator: Integer) -> Fract
 
 pub fn Fraction.whole(n: Int) -> Fraction { Fraction(Integer.from_int(n), Integer.from_int(1)) }
 
+// Returns -1, 0 or 1.
+pub fn Fraction.sign(self) -> Int {
+  claim result == @numerator.value().sign()
+
+  @numerator.compare(Integer.from_int(0))
+}
+
 pub fn Fraction.plus(self, other: Fraction) -> Fraction {
   Fraction(
     @numerator.mul(other.denominator).add(other.numerator.mul(@denominator)),

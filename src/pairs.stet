@@ -129,7 +129,7 @@ fn Pairs.term(self, group: Size, other: Size, shared: [Text], products: Amounts)
 }
 
 fn inverse(chance: Fraction) -> Fraction {
-  if chance.numerator.sign() <= 0 { panic("one sample could reach all the counted households") }
+  if chance.sign() <= 0 { panic("one sample could reach all the counted households") }
   chance.reciprocal()
 }
 
