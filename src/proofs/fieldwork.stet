@@ -53,7 +53,7 @@ spec fn site_quotas(frame: Frame, districts: [Text]) -> [Int] {
 }
 
 // A sample that has these places, and as many others as the plan calls for.
-spec fn sample_around(frame: Frame, districts: [Text], sites: [Text]) -> Sample {
+pub spec fn sample_around(frame: Frame, districts: [Text], sites: [Text]) -> Sample {
   drawn = topped_up(frame.district_places(), district_quotas(frame), districts)
   Sample {
     districts: drawn,
@@ -114,7 +114,7 @@ proof fn sites_are_topped_up(frame: Frame, districts: [Text], sites: [Text]) {
   topping_up_meets_quotas(places, quotas, sites)
 }
 
-proof fn sample_around_follows(frame: Frame, districts: [Text], sites: [Text]) {
+pub proof fn sample_around_follows(frame: Frame, districts: [Text], sites: [Text]) {
   require every _, district in frame.districts { has_room(frame, district, districts, sites) }
   require every site in sites {
     if frame.district_name(site) is some(name) { districts.has(name) }
