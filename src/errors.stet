@@ -58,8 +58,6 @@ fn Margin.new(total: Total, variance: Fraction) -> Margin {
   weighted = total.estimate.times(Fraction.whole(100))
   seen = total.sampled.mul_int(100)
   low = round_surd(weighted, Fraction.whole(-reach_in_hundredths), variance)
-  spec rounded_low = Whole { value: low.value() }
-  prove rounded_low.value == low.value()
   Margin {
     standard_error: round_surd(zero, Fraction.whole(100), variance),
     cv_percent: if total.estimate.sign() > 0 {

@@ -76,14 +76,10 @@ pub proof fn no_sites_are_kept_apart_unnoticed(frame: Frame, a: Text, b: Text) {
     prove every _, district in frame.districts {
       has_room(frame, district, [first, second], [a, b])
     } by {
-      prove rivals_in(frame, district.stratum.name) < 2
-      prove not single_draw_districts(frame).has(district.name)
       two_sites_fit(frame, a, b, district)
       two_districts_fit(frame, first, second, district)
     }
 
     sample_around_follows(frame, [first, second], [a, b])
-    sample = sample_around(frame, [first, second], [a, b])
-    prove sample.follows(frame) and sample.sites.has(a) and sample.sites.has(b)
   }
 }
