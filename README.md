@@ -1,6 +1,6 @@
 # survey-weights
 
-Computes each herding household's exact chance of being surveyed when it could be found at several camps, its weight, and weighted livestock totals.
+Computes each herding household's exact chance of being surveyed when it could be found at several camps, its weight, and weighted livestock totals with their errors.
 
     stet build
     tmp/main --plan example/plan.csv --sites example/sites.csv \
@@ -47,6 +47,39 @@ The drawn sites have to be a sample that the plan could draw, or they're refused
 - A district that has any of them has exactly `sites_drawn`.
 - A stratum has exactly `districts_drawn` such districts. It may fall short by at most the number of its districts that draw no sites, since those can't show.
 
+## Standard errors and intervals
+Add `--errors` to the command above, and the totals get five more columns. It does nothing with `--csv weights`.
+
+```
+total       sampled  weighted   variance  standard_error  cv_percent  low_95  high_95
+households        4      9.05      10.51            3.24       35.82    4.00    15.40
+sheep           740   1593.00  261075.98          510.96       32.08  740.00  2594.47
+goats           315    672.00   51694.12          227.36       33.83  315.00  1117.63
+horses           45     94.60    1063.92           32.62       34.48   45.00   158.53
+survey-weights: 1 interview flagged and given no weight; errors may be too high, since some sites are never drawn together: stratum Zavkhan, district Chuluut, district Khangai, district Otgon, district Ider
+```
+
+**The errors cover only the luck of the draw.** They don't cover households that didn't answer, or counts that were misreported.
+
+`variance` is the Horvitz–Thompson estimate. For every ordered pair of counted households A and B, including each with itself, it adds
+
+    A's amount × B's amount × (A's weight × B's weight − 1 / joint chance)
+
+An amount is the household's count of that livestock, or 1 for `households`. The joint chance is the exact chance that one sample reaches both, from all of their listed camps.
+
+| Column | What it is |
+|-|-|
+| `standard_error` | the square root of the variance |
+| `cv_percent` | 100 × the standard error / the weighted total, or blank if that total is 0 |
+| `low_95` | the weighted total − 1.96 standard errors, but never less than `sampled` |
+| `high_95` | the weighted total + 1.96 standard errors |
+
+Each of the five is rounded once from its exact value. There are two warnings:
+- **negative variance.** In a small sample, a variance can come out below 0. It keeps its minus sign, even as `-0.00`, and the row's other four cells are blank.
+- **errors may be too high.** The plan can draw two sites, but never together, so the variance is too high on average, often by far. That's so where a stratum draws 1 district and has two or more that draw sites, or where a district draws 1 site of two or more and its stratum draws anything. The first ten such places are named, strata first.
+
+A national survey of 12,000 interviews takes 3 to 10 seconds and some 60 MB. The time grows with the square of the number of households that use several districts and have a stratum in common. With 3,600 of them in one stratum, it took 30 seconds.
+
 ## Flags and warnings
 An interview is flagged, and has no weight, if:
 - its site isn't on the list of sites, or isn't one of the household's camps
@@ -80,16 +113,23 @@ Proved, for a survey of any size, from the cells of the files to the exact resul
 - **Counting once.** A household is counted at its first interview that isn't flagged, and at no other.
 - **Totals.** There's one for the households, and one for each kind of livestock, from that kind's own counts. No two share a name. `sampled` is the sum of the counted interviews' amounts. Before it's rounded, `weighted` is exactly the sum of those amounts divided by their chances.
 
-Most of these claims are together in [src/survey.stet](src/survey.stet). They rest on two definitions: [src/fieldwork.stet](src/fieldwork.stet) says what a possible sample is, for the flags, and [src/samples.stet](src/samples.stet) has formulas that count the samples, for the chances.
+Proved of the errors, whose variances are themselves only tested:
+- **Rounding.** Given a total and a variance, each of the five numbers is the nearest hundredth to what its rule says, with ties to even. The other four are left out just if the variance is below 0.
+- **Sites that are kept apart.** The places that are found for "errors may be too high" are just those described above. If there are none, any two sites that can be drawn are in some sample together.
+
+Apart from those on the errors, most of these claims are together in [src/survey.stet](src/survey.stet). They rest on two definitions: [src/fieldwork.stet](src/fieldwork.stet) says what a possible sample is, for the flags, and [src/samples.stet](src/samples.stet) has formulas that count the samples, for the chances.
 
 Only tested:
 - That those formulas agree with listing the samples one by one.
 - That the totals, averaged over every sample, are the true ones.
+- The joint chances and the variances. Averaged over every sample, a variance is the true one, or at least that if errors may be too high.
+- That the errors, which usually come from two very close bounds on the variance, are those of its exact value.
+- That `--errors` changes no chance, weight, flag or total.
 - Giving each option's file its own role, splitting the files into cells and `--livestock` into names, and otherwise which files are accepted or refused.
 - That a survey with no strays prints the same with `--drawn` as without it.
 - The reason that's given for a flag, the warnings and the exit codes.
-- Lowest terms, rounding and printing, including that each number goes in its own row and column.
+- Lowest terms, rounding other than that of the errors, and printing, including that each number goes in its own row and column.
 
-The tests list every sample of small generated countries, and check the chances, the flags and the printed results against that list, also when the interviews break the plan. A script checks a survey of 20,000 households by another method, and then again with `--drawn` and a stray at every camp that wasn't drawn. By hand, 250,000 households and as many sites took about 4 seconds and 500 MB.
+The tests list every sample of small generated countries, and check the chances, the flags and the printed results against that list, also when the interviews break the plan. A script checks a survey of 20,000 households by another method, and then again with `--drawn` and a stray at every camp that wasn't drawn. Another runs `--errors` on two surveys of 12,000 interviews, and checks one kind of livestock pair by pair. By hand, 250,000 households and as many sites took about 4 seconds and 500 MB, without `--errors`.
 
-The proofs are about runs that finish, and don't rule out a crash. Checked on every run: reducing a fraction leaves no remainder, no denominator is 0, and a household never uses more sites or districts than there are. A bug in one of those would stop the program.
+The proofs are about runs that finish, and don't rule out a crash. Checked on every run: reducing a fraction leaves no remainder, no denominator is 0, no two counted households have a joint chance of 0, and a household, or a pair of them, never uses more sites or districts than there are. A bug in one of those would stop the program.
