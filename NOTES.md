@@ -1,7 +1,7 @@
 # Notes
 
 ## Open questions
-None.
+- With `--stratum`, does a household count if it has a camp there, but is counted at an interview in another stratum? The ticket lists every interview that was held there, and leaves out households with no camp and no interview there, but doesn't say. For now it counts, and that one interview is listed too, since the office asks how many households camp in the province. Its weight allows for being reached at any of its camps, so leaving it out would make the totals too low on average (rule 6), and make them depend on the order of the interviews. As a result, a household counts in each stratum where it camps, and the strata's totals can add up to more than the whole survey's. If they have to add up, each household needs one home stratum, which the files don't give.
 
 ## Rules that must always hold
 1. A household's chance is exactly the chance that the plan draws at least one of its camps.
@@ -9,11 +9,12 @@ None.
 3. Each weight is exactly the reciprocal of the chance.
 4. An interview that the plan could never have produced is flagged, and adds nothing to any total.
 5. Interviews that one sample could have produced are never flagged, and none of their households is left out. If the drawn sites are given, it has to be that sample.
-6. The totals are fair: averaged over every sample that the plan could draw, they are the true totals of the households that it can reach.
+6. The totals are fair: averaged over every sample that the plan could draw, they are the true totals of the households that it can reach. With `--stratum`, that's those of them that have a camp there.
 7. Given the drawn sites, a stray never counts, and never costs another interview its place in the totals.
 8. Giving the drawn sites never changes a counted household's chance or weight.
 9. The variances are fair: averaged over every sample that the plan could draw, and before rounding, each is exactly the true variance of its weighted total. If the plan gets the warning that errors may be too high, it's at least that.
 10. Asking for errors never changes a chance, a weight, a flag or a total.
+11. Choosing a stratum never changes an interview's status, chance or weight.
 
 ## Other rules
 - Both stages are simple random draws without replacement, within strata. A survey that drew districts in proportion to their size, or sites systematically, has other chances and can't be stated.
@@ -21,6 +22,8 @@ None.
 - Names of households, sites, districts and strata must match exactly, including case, apart from spaces around them and whether a letter such as й is stored as one character or two. Headings match in any case, and kinds of livestock are printed in lower case.
 - Cells may be separated by commas, semicolons, tabs or bars. In a file of one column, a name may have a comma without quotes. Blank rows are skipped, even above the headings. Any other row must have a cell for each heading. Extra columns are ignored, except in the interviews, where every one is livestock unless `--livestock` names the kinds. Even ignored columns can't share a heading.
 - `--livestock` is split at every comma, so it can't name a heading that has one.
+- With `--stratum`, any camp on that stratum's list of sites brings a household in, even one that the plan can't draw. A flagged interview there doesn't. Repeats and flagged interviews that were held elsewhere aren't listed, even for a household that camps there.
+- `--stratum` is checked after the files, so a fault in a file is reported first.
 - The drawn sites are refused unless the plan could draw them. Only the first fault is reported: a site's, then a district's, then a stratum's.
 - A count is a whole number from 0 to 2^56. A blank count is refused, and never taken for 0.
 - A plan that draws more districts or sites than there are is refused. It may draw none, and a district with no sites still takes part in its stratum's draw.
