@@ -61,6 +61,11 @@ pub fn Camps.unlisted(self, household: Str, frame: Frame) -> List<Text> {
   @of(household).filter(site => frame.district_of(site) is none)
 }
 
+pub fn Camps.has_in_stratum(self, household: Str, stratum: Str, frame: Frame) -> Bool {
+  @by_household.get(household) is some(sites)
+    and sites.any(site => frame.is_in_stratum(site, stratum))
+}
+
 // Counts the household's listed camps in each district, which is all that its chance depends on.
 pub fn Camps.by_stratum(self, household: Str, frame: Frame) -> List<StratumCamps> {
   claim @is_tally(household, frame, result)

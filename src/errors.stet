@@ -22,7 +22,7 @@ const usual_bits = 256
 // Each number moves just one way as the variance grows. So if both of the variance's bounds give
 // the same errors, its exact value does too, and that's only needed at or very near a tie or 0.
 pub fn errors_of(survey: Survey, bits: Size = usual_bits) -> List<Errors> {
-  all = totals(survey.interviews, survey.outcomes)
+  all = totals(survey)
   bounds = variance_bounds(survey, bits)
   List.filled_by(all.size, at => {
     errors = Errors(all[at], bounds[at].lowest())

@@ -143,6 +143,15 @@ pub fn Frame.district_name(self, site: Str) -> Text? {
   @district_by_site.get(site)
 }
 
+pub fn Frame.has_stratum(self, name: Str) -> Bool {
+  @districts.any((_, district) => district.stratum.name == name)
+}
+
+// A site that isn't on the list is in no stratum.
+pub fn Frame.is_in_stratum(self, site: Str, stratum: Str) -> Bool {
+  @district_of(site) is some(district) and district.stratum.name == stratum
+}
+
 // Every site, with its district.
 pub spec fn Frame.site_places(self) -> [Place] {
   claim result.all_distinct(place => place.name)

@@ -34,7 +34,7 @@ pub fn Pairs.new(survey: Survey, totals: [Size]) -> Pairs {
   var party_by_sites = Map<List<Text>, Size>(), group_by_districts = Map<List<Text>, Size>()
   nothing = totals.map(_ => Integer.from_int(0))
   for at, interview in survey.interviews.all {
-    if survey.outcomes[at] is not :counted(_) { continue }
+    if survey.outcomes[at] is not :counted(_) or not survey.covers(interview.household) { continue }
     amounts =
       totals.map(total => Integer.from_int(if total == 0 { 1 } else { interview.herd[total - 1] }))
     if amounts == nothing { continue }

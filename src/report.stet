@@ -93,6 +93,7 @@ fn weight_rows(survey: Survey) -> Rows {
     ["household", "site", "status", "chance", "weight", "chance_decimal", "weight_decimal", "note"],
   ]
   for at, interview in survey.interviews.all {
+    if not survey.shows(at) { continue }
     result: List<Text> = match survey.outcomes[at] {
       :counted(weighting) => [
         "counted",
@@ -131,7 +132,7 @@ fn note(survey: Survey, at: Size) -> Text {
 
 fn total_rows(survey: Survey, errors: List<Errors>?) -> Rows {
   var rows: Rows = [["total", "sampled", "weighted"]]
-  for total in totals(survey.interviews, survey.outcomes) {
+  for total in totals(survey) {
     rows.push([total.quantity, "{total.sampled}", total.estimate.to_fixed(total_places)])
   }
 

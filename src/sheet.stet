@@ -95,7 +95,8 @@ fn next_row(edit reader: csv.Reader) -> Row? {
   none
 }
 
-fn as_cell(text: Str) -> Text { unicode.nfc(unicode.trim(text)) }
+// Returns the text as it would be read from a file.
+pub fn as_cell(text: Str) -> Text { unicode.nfc(unicode.trim(text)) }
 
 // Returns the heading that this text stands for, however it was typed.
 pub fn as_heading(text: Str) -> Text { unicode.lower(as_cell(text)) }

@@ -7,7 +7,7 @@ import ./flags { fits_plan, flag_given_drawn, flag_interviews, is_possible_alone
 import ./frame { Frame }
 import ./interviews { Interviews }
 import ./kinds { Kinds }
-import ./sheet { Sheet }
+import ./sheet { Sheet, as_cell }
 import ./weights { Outcome, is_chance_of, weigh }
 
 // Everything that's printed comes from a Survey, so the rules are claimed of it.
@@ -18,6 +18,8 @@ pub type Survey {
   pub readonly drawn: Drawn?,
   pub readonly outcomes: List<Outcome>,
   pub readonly file_warnings: List<Text>,
+  // The results are narrowed to this one, but the fields aren't.
+  pub readonly stratum: Text? = none,
 }
   claim @outcomes.size == @interviews.all.size
   claim if @drawn is some(drawn) { is_sample(@frame, drawn.sites.keys()) }
@@ -118,6 +120,33 @@ pub fn Survey.read(
     drawn_sheet?.warning,
   ].filter_map(warning => warning)
   Survey { frame, camps, interviews, drawn, outcomes, file_warnings }
+}
+
+pub data BadStratum { problem: Text }
+
+pub fn Survey.choose_stratum(edit self, typed: Str) {
+  name = as_cell(typed)
+  if name.is_empty() { fail BadStratum { problem: "the name is blank" } }
+  if not @frame.has_stratum(name) {
+    fail BadStratum { problem: "{name} isn't a stratum of the plan" }
+  }
+
+  @stratum = name
+}
+
+// Whether the totals are about this household. That can't depend on where it was interviewed, or
+// they'd be too low on average, since its weight allows for being reached at any of its camps.
+pub fn Survey.covers(self, household: Str) -> Bool {
+  stratum = @stratum else return true
+  @camps.has_in_stratum(household, stratum, @frame)
+}
+
+// Whether the interview has a row in the table of weights.
+pub fn Survey.shows(self, at: Size) -> Bool {
+  stratum = @stratum else return true
+  interview = @interviews.all[at]
+  @frame.is_in_stratum(interview.site, stratum)
+    or (@outcomes[at] is :counted(_) and @covers(interview.household))
 }
 
 // What the statistician should look into, though the results are complete without it.

@@ -183,7 +183,7 @@ test "averaged over every sample, the totals are the true ones" (seed: u64) {
   var households = Fraction.whole(0), sheep = Fraction.whole(0)
   for sample in samples {
     survey = country.survey(country.visits(sample))
-    estimates = totals(survey.interviews, survey.outcomes)
+    estimates = totals(survey)
     households =
       households.plus(estimates[0].estimate.times(Fraction.whole(sample.share))).reduced()
     sheep = sheep.plus(estimates[1].estimate.times(Fraction.whole(sample.share))).reduced()
@@ -654,20 +654,14 @@ fn keeps_sites_apart(samples: [Sample]) -> Bool {
   )
 }
 
-test "averaged over every sample, a variance is the true one, or more if sites are kept apart" (
-  seed: u64,
-) {
-  var rng = random.new(seed)
-  country = crowded_country(edit rng)
-  samples = country.samples()
+// Each sample has a survey, whose totals are about the `reachable` households.
+fn check_average_variances(samples: [Sample], surveys: [Survey], reachable: [Household]) {
   whole = samples.sum(sample => sample.share)
-  surveys = samples.map(sample => country.survey(country.visits(sample)))
-  reachable = country.households.filter(household => share_reaching(samples, household.camps) > 0)
   for total in 0..2 {
     truth = Fraction.whole(reachable.sum(household => household.amount(total)))
     var excess = Fraction.whole(0)
     for at, survey in surveys {
-      error = totals(survey.interviews, survey.outcomes)[total].estimate.minus(truth)
+      error = totals(survey)[total].estimate.minus(truth)
       difference = exact_variance(survey, total).minus(error.times(error))
       excess = excess.plus(difference.times(quotient(samples[at].share, whole))).reduced()
     }
@@ -682,6 +676,17 @@ test "averaged over every sample, a variance is the true one, or more if sites a
     expect excess == Fraction.whole(unseen)
     expect unseen == 0 or keeps_sites_apart(samples)
   }
+}
+
+test "averaged over every sample, a variance is the true one, or more if sites are kept apart" (
+  seed: u64,
+) {
+  var rng = random.new(seed)
+  country = crowded_country(edit rng)
+  samples = country.samples()
+  surveys = samples.map(sample => country.survey(country.visits(sample)))
+  reachable = country.households.filter(household => share_reaching(samples, household.camps) > 0)
+  check_average_variances(samples, surveys, reachable)
 }
 
 test "errors may be too high just if the plan keeps sites apart, whoever is interviewed" (
@@ -732,4 +737,93 @@ test "a variance is within its bounds, and how close they are never changes the 
       expect bounds.highest().minus(exact).numerator.sign() >= 0
     }
   }
+}
+
+// Returns the strata that are in the plan.
+fn Country.strata(self) -> List<Int> { Set.of(@districts.map(district => district.stratum)).keys() }
+
+fn Country.sites_in(self, stratum: Int) -> Int {
+  @districts.filter(district => district.stratum == stratum).sum(district => district.sites)
+}
+
+fn narrowed(take survey: Survey, stratum: Int) -> Survey {
+  survey.choose_stratum("r{stratum}")
+  survey
+}
+
+test "a stratum has the whole survey's rows and warnings, and the sums of its counted rows" (
+  seed: u64,
+) {
+  var rng = random.new(seed)
+  country = crowded_country(edit rng)
+  samples = country.samples()
+  (sample, whole) = (samples[rng.below(samples.size)], samples.sum(each => each.share))
+  strays = country.stray_visits(edit rng)
+  var visits = country.visits(sample) + copy strays.first_items(rng.below(6))
+  for edit visit in visits { visit.extra_sheep = rng.below(2) }
+  rng.shuffle(edit visits)
+
+  survey = if each(true, false) {
+    country.survey_given(sample, visits)
+  } else {
+    country.survey(visits)
+  }
+
+  printed = report.weights_csv(survey)
+  all_rows = printed.lines()
+  for stratum in country.strata() {
+    sites = country.sites_in(stratum)
+    var rows = "{all_rows[0]}\n", counted = List<Household>()
+    for at, visit in visits {
+      camps = country.households[visit.household].camps
+      counts = survey.outcomes[at] is :counted(_) and (camps & sites) != 0
+      if counts {
+        counted.push(Household { camps, sheep: country.sheep(visit) })
+      }
+
+      if counts or has(sites, visit.site) { rows += "{all_rows[at + 1]}\n" }
+    }
+
+    province = narrowed(survey, stratum)
+    expect report.weights_csv(province) == rows
+    expect report.warnings(province) == report.warnings(survey)
+    for at, total in totals(province) {
+      var weighted = Ratio(0, 1)
+      for household in counted {
+        weight = Ratio(whole, share_reaching(samples, household.camps))
+        weighted = weighted.plus(household.amount(at), weight)
+      }
+
+      expect total.sampled.to_int() == counted.sum(household => household.amount(at))
+      expect total.estimate.reduced().exact_text() == weighted.exact()
+      expect exact_variance(province, at).reduced() == variance_by_pairs(samples, counted, at)
+    }
+  }
+}
+
+test "averaged over every sample, a stratum's totals and variances are fair to all who camp there" (
+  seed: u64,
+) {
+  var rng = random.new(seed)
+  country = crowded_country(edit rng)
+  samples = country.samples()
+  whole = samples.sum(sample => sample.share)
+  stratum = country.districts[rng.below(district_count)].stratum
+  surveys = samples.map(sample => narrowed(country.survey(country.visits(sample)), stratum))
+  campers = country.households.filter(household => {
+    (household.camps & country.sites_in(stratum)) != 0
+      and share_reaching(samples, household.camps) > 0
+  })
+
+  for total in 0..2 {
+    var average = Fraction.whole(0)
+    for at, survey in surveys {
+      chance = quotient(samples[at].share, whole)
+      average = average.plus(totals(survey)[total].estimate.times(chance)).reduced()
+    }
+
+    expect average == Fraction.whole(campers.sum(household => household.amount(total)))
+  }
+
+  check_average_variances(samples, surveys, campers)
 }

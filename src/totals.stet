@@ -3,30 +3,50 @@ part proofs/totals
 
 import big { Integer }
 import ./fraction { Fraction }
-import ./interviews { Interviews }
+import ./interviews { Interview }
+import ./survey { Survey }
 import ./weights { Outcome }
 
 // `sampled` is the plain total of the counted households, and `estimate` is the weighted one.
 pub data Total { quantity: Text, sampled: Integer, estimate: Fraction }
 
 // Returns the number of households, and then the total of each kind of livestock.
-pub fn totals(interviews: Interviews, outcomes: [Outcome]) -> List<Total> {
-  proved require outcomes.size == interviews.all.size
-  claim result.size == interviews.livestock.names.size + 1
-  claim result[0].is_of("households", outcomes, interviews.all.map(_ => Size(1)))
-  claim every kind, name in interviews.livestock.names {
-    result[kind + 1].is_of(name, outcomes, interviews.all.map(interview => interview.herd[kind]))
+pub fn totals(survey: Survey) -> List<Total> {
+  claim result.size == survey.interviews.livestock.names.size + 1
+  claim result[0].is_of(
+    "households",
+    survey.outcomes,
+    survey.interviews.all.map(each => Size(if survey.covers(each.household) { 1 } else { 0 })),
+  )
+
+  claim every kind, name in survey.interviews.livestock.names {
+    result[kind + 1].is_of(
+      name,
+      survey.outcomes,
+      survey.interviews.all.map(each => if survey.covers(each.household) {
+        each.herd[kind]
+      } else {
+        0
+      }),
+    )
   }
 
   // No total can be mistaken for another.
   claim result.all_distinct(each => each.quantity)
 
-  var all: List<Total> = [total("households", outcomes, interviews.all.map(_ => Size(1)))]
-  for kind, name in interviews.livestock.names {
-    all.push(total(name, outcomes, interviews.all.map(interview => interview.herd[kind])))
+  var all: List<Total> = [total("households", survey.outcomes, covered_amounts(survey, _ => 1))]
+  for kind, name in survey.interviews.livestock.names {
+    all.push(
+      total(name, survey.outcomes, covered_amounts(survey, interview => interview.herd[kind]))
+    )
   }
 
   all
+}
+
+// Returns each interview's amount, or 0 if the totals aren't about its household.
+fn covered_amounts(survey: Survey, amount: fn(Interview) -> Size) -> List<Size> {
+  survey.interviews.all.map(each => if survey.covers(each.household) { amount(each) } else { 0 })
 }
 
 fn total(quantity: Str, outcomes: [Outcome], amounts: [Size]) -> Total {

@@ -1,14 +1,14 @@
-import ./flags { flag_interviews }
-import ./helpers { camps_of, frame_of, interviews_of }
-import ./weights { weigh }
+import ./helpers { sheet_of }
 
 // Bat's weight is 6/5, and Dorj's is 2.
 fn totals_of(rows: Str) -> List<Text> {
-  frame = frame_of("N,1,A,2", "a1,A a2,A a3,A a4,A")
-  camps = camps_of("bat,a1 bat,a2 dorj,a2")
-  interviews = interviews_of("household,site,sheep,yaks", rows)
-  outcomes = weigh(frame, camps, interviews.all, flag_interviews(frame, camps, interviews.all))
-  totals(interviews, outcomes)
+  survey = Survey.read(
+    sheet_of("plan", "stratum,districts_drawn,district,sites_drawn", "N,1,A,2"),
+    sheet_of("sites", "site,district", "a1,A a2,A a3,A a4,A"),
+    sheet_of("camps", "household,site", "bat,a1 bat,a2 dorj,a2"),
+    sheet_of("interviews", "household,site,sheep,yaks", rows),
+  )
+  totals(survey)
     .map(total => "{total.quantity} {total.sampled} {total.estimate.reduced().exact_text()}")
 }
 
