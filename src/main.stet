@@ -5,7 +5,7 @@ import ./errors { errors_of }
 import ./kinds { BadKind, Kinds }
 import ./report
 import ./sheet { BadInput, Sheet }
-import ./survey { Survey }
+import ./survey { BadStratum, Survey }
 
 // Computes each household's exact chance of being surveyed, its weight, and weighted livestock
 // totals, from CSV files.
@@ -16,13 +16,16 @@ data Options {
   interviews: cli.File,  // household, site, and a column for each kind of livestock
   drawn: cli.File?,      // site: each site that was really drawn, so that only strays are flagged
   livestock: Text?,      // the columns to total, as in goats,sheep, if not all of them
+  stratum: Text?,        // narrow the results to the households that camp in this stratum
   errors: Bool,          // add each total's variance, standard error and 95% interval
   csv: Table?,           // print just this table, as CSV
 }
 
 type Table = weights | totals
 
-Options is cli.Cli { livestock as "--livestock KINDS", csv as "--csv" }
+Options is cli.Cli {
+  livestock as "--livestock KINDS", stratum as "--stratum NAME", csv as "--csv"
+}
 
 const needs_a_look: u8 = 1
 const bad_input: u8 = 2
@@ -32,7 +35,7 @@ fn read_sheet(file: cli.File) -> Sheet { Sheet.parse(file.text(), io.read_text(f
 
 fn read_survey(options: Options) -> Survey {
   livestock = options.livestock.map(list => Kinds.parse(list))
-  Survey.read(
+  var survey = Survey.read(
     read_sheet(options.plan),
     read_sheet(options.sites),
     read_sheet(options.camps),
@@ -40,6 +43,8 @@ fn read_survey(options: Options) -> Survey {
     livestock,
     options.drawn.map(file => read_sheet(file)),
   )
+  if options.stratum is some(name) { survey.choose_stratum(name) }
+  survey
 }
 
 fn complain(exit_code: u8, message: Str) -> u8 {
@@ -54,6 +59,7 @@ fn main() -> u8 {
   survey = read_survey(options) catch e {
     return match e {
       BadKind(kind) => complain(bad_input, "--livestock: {kind.problem}")
+      BadStratum(stratum) => complain(bad_input, "--stratum: {stratum.problem}")
       BadInput(input) => complain(bad_input, "{input.file}:{input.line}: {input.problem}")
       io.Error(reason) => complain(bad_input, "{reason.unquoted()}")
     }
