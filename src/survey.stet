@@ -86,6 +86,8 @@ pub fn Survey.read(
       }
   }
 
+  claim if succeeds { result.stratum is none }
+
   frame = Frame.read(plan, sites)
   camps = Camps.read(camps_sheet)
   interviews = Interviews.read(interviews_sheet, livestock)
@@ -125,6 +127,14 @@ pub fn Survey.read(
 pub data BadStratum { problem: Text }
 
 pub fn Survey.choose_stratum(edit self, typed: Str) {
+  claim succeeds
+    == (not as_cell(typed).is_empty()
+      and any _, district in @frame.districts { district.stratum.name == as_cell(typed) })
+  claim if succeeds { @stratum == as_cell(typed) }
+
+  // No interview's status, chance or weight changes.
+  claim identical(self, Survey { ..old self, stratum: @stratum })
+
   name = as_cell(typed)
   if name.is_empty() { fail BadStratum { problem: "the name is blank" } }
   if not @frame.has_stratum(name) {
@@ -137,12 +147,37 @@ pub fn Survey.choose_stratum(edit self, typed: Str) {
 // Whether the totals are about this household. That can't depend on where it was interviewed, or
 // they'd be too low on average, since its weight allows for being reached at any of its camps.
 pub fn Survey.covers(self, household: Str) -> Bool {
+  claim result == match @stratum {
+    none => true
+    some(name) => any site, district in @frame.district_by_site {
+      @camps.has(household, site) and @frame.districts[district].stratum.name == name
+    }
+  }
+
   stratum = @stratum else return true
   @camps.has_in_stratum(household, stratum, @frame)
 }
 
 // Whether the interview has a row in the table of weights.
 pub fn Survey.shows(self, at: Size) -> Bool {
+  require at < @interviews.all.size
+  claim if @stratum is none { result }
+
+  // The totals add up just the counted rows.
+  claim if @outcomes[at] is :counted(_) { result == @covers(@interviews.all[at].household) }
+
+  // No interview that was held in the stratum is hidden, and any other row is a counted one.
+  claim if @stratum is some(name) {
+    if @frame.district_of(@interviews.all[at].site)?.stratum.name == name {
+      result
+    } else {
+      not result or @outcomes[at] is :counted(_)
+    }
+  }
+
+  // A household isn't lost to the stratum because it was met elsewhere first.
+  claim if result and @outcomes[at] is :repeat(_) { @covers(@interviews.all[at].household) }
+
   stratum = @stratum else return true
   interview = @interviews.all[at]
   @frame.is_in_stratum(interview.site, stratum)
