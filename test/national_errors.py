@@ -142,3 +142,7 @@ for far in [0.1, 1]:
     rows = run("--errors")
     assert [row[:3] for row in rows] == run()
     assert [row for row in rows if row[0] in CHECKED] == list(expected_errors(households)), rows
+
+    campers = [each for each in households if any(camp[0] == 7 for camp in each[0])]
+    rows = run("--errors", "--stratum=7")
+    assert [row for row in rows if row[0] in CHECKED] == list(expected_errors(campers)), rows

@@ -142,3 +142,12 @@ assert [row["note"] for row in rows if row["status"] == "flagged"] == (
 )
 assert [row for row in rows if row["status"] == "counted"] == counted
 assert run("totals", *options, exit_code=1) == [totals[0], totals[5], totals[1]]
+
+# A stratum has the interviews that were held there, and counts every household that camps there.
+campers = {h for h, sites in enumerate(camps) if any(site[0] == 7 for site in sites)}
+assert run("weights", *options, "--stratum=7", exit_code=1) == [
+    row
+    for row in rows
+    if row["site"].startswith("7-")
+    or (row["status"] == "counted" and int(row["household"]) in campers)
+]
