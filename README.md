@@ -80,6 +80,27 @@ Each of the five is rounded once from its exact value. There are two warnings:
 
 A national survey of 12,000 interviews takes 3 to 10 seconds and some 60 MB. The time grows with the square of the number of households that use several districts and have a stratum in common. With 3,600 of them in one stratum, it took 30 seconds.
 
+## Results for one province
+Add `--stratum Zavkhan` to the first command, and the results are narrowed to that stratum of the plan.
+
+```
+household  site  status   chance  weight  chance_decimal  weight_decimal  note
+Saran      O1    counted  4/9     9/4       0.4444444444        2.250000
+
+total       sampled  weighted
+households        1      2.25
+sheep           300    675.00
+goats            60    135.00
+horses            8     18.00
+survey-weights: 1 interview flagged and given no weight
+```
+
+The totals, and their errors, are those of the counted households that have a camp in the stratum, each with its whole herd, **wherever they were interviewed**. The table lists the interview at which each of them is counted, and every other interview that was held there. A site that isn't on the list of sites is in no stratum.
+
+**Don't add up the provinces,** since a household counts in each one where it camps. Saran also camps at K2, so `--stratum Arkhangai` has the same row. Saran's weight allows for being reached at either camp, and Arkhangai's totals would be too low on average without it.
+
+The files still describe the whole survey, and are checked in full. The warnings and the exit code are the whole survey's too, as with Bold's flag above, except that "negative variance" is about the totals that are printed. Case matters in the name, and spaces around it don't. A name that's blank, or isn't a stratum of the plan, is refused.
+
 ## Flags and warnings
 An interview is flagged, and has no weight, if:
 - its site isn't on the list of sites, or isn't one of the household's camps
@@ -99,7 +120,7 @@ You're also warned of:
 | Exit code | Meaning |
 |-|-|
 | 0 | Nothing was amiss. |
-| 1 | The results are printed, but have flags or warnings. Standard error sums them up, and the `note` column explains each one that's about an interview. |
+| 1 | The results are printed, but have flags or warnings. Standard error sums them up, and the `note` column explains each one that's about an interview in the table. |
 | 2 | An option or a file is wrong, or the plan can't be carried out. There are no results. |
 | 3 | The output couldn't be written. |
 
@@ -112,6 +133,7 @@ Proved, for a survey of any size, from the cells of the files to the exact resul
 - **Flags.** An interview is flagged in just the cases listed above, and then has no weight. One sample could have produced all the interviews that aren't flagged. Without `--drawn`, nothing is flagged if one sample could have produced the whole survey. With it, an interview is flagged just if its site wasn't drawn or isn't one of the household's camps, whatever the other interviews are.
 - **Counting once.** A household is counted at its first interview that isn't flagged, and at no other.
 - **Totals.** There's one for the households, and one for each kind of livestock, from that kind's own counts. No two share a name. `sampled` is the sum of the counted interviews' amounts. Before it's rounded, `weighted` is exactly the sum of those amounts divided by their chances.
+- **One stratum.** Choosing one changes no interview's status, chance or weight. The totals then take just the counted households that have a camp on its list of sites. The interviews that are picked for the table are just those at which these are counted, and those that were held there.
 
 Proved of the errors, whose variances are themselves only tested:
 - **Rounding.** Given a total and a variance, each of the five numbers is the nearest hundredth to what its rule says, with ties to even. The other four are left out just if the variance is below 0.
@@ -121,15 +143,15 @@ Apart from those on the errors, most of these claims are together in [src/survey
 
 Only tested:
 - That those formulas agree with listing the samples one by one.
-- That the totals, averaged over every sample, are the true ones.
-- The joint chances and the variances. Averaged over every sample, a variance is the true one, or at least that if errors may be too high.
+- That the totals, averaged over every sample, are the true ones, for the whole survey and for a stratum.
+- The joint chances and the variances, including a stratum's. Averaged over every sample, a variance is the true one, or at least that if errors may be too high.
 - That the errors, which usually come from two very close bounds on the variance, are those of its exact value.
 - That `--errors` changes no chance, weight, flag or total.
-- Giving each option's file its own role, splitting the files into cells and `--livestock` into names, and otherwise which files are accepted or refused.
+- Giving each option's file its own role, splitting the files into cells and `--livestock` into names, reading the name after `--stratum`, and otherwise which files are accepted or refused.
 - That a survey with no strays prints the same with `--drawn` as without it.
 - The reason that's given for a flag, the warnings and the exit codes.
 - Lowest terms, rounding other than that of the errors, and printing, including that each number goes in its own row and column.
 
-The tests list every sample of small generated countries, and check the chances, the flags and the printed results against that list, also when the interviews break the plan. A script checks a survey of 20,000 households by another method, and then again with `--drawn` and a stray at every camp that wasn't drawn. Another runs `--errors` on two surveys of 12,000 interviews, and checks one kind of livestock pair by pair. By hand, 250,000 households and as many sites took about 4 seconds and 500 MB, without `--errors`.
+The tests list every sample of small generated countries, and check the chances, the flags and the printed results against that list, also when the interviews break the plan. A script checks a survey of 20,000 households by another method, and then again with `--drawn` and a stray at every camp that wasn't drawn. Another runs `--errors` on two surveys of 12,000 interviews, and checks one kind of livestock pair by pair. Both also check one stratum. By hand, 250,000 households and as many sites took about 4 seconds and 500 MB, without `--errors`.
 
 The proofs are about runs that finish, and don't rule out a crash. Checked on every run: reducing a fraction leaves no remainder, no denominator is 0, no two counted households have a joint chance of 0, and a household, or a pair of them, never uses more sites or districts than there are. A bug in one of those would stop the program.
