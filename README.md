@@ -125,33 +125,36 @@ You're also warned of:
 | 3 | The output couldn't be written. |
 
 ## What's proved, and what's tested
-Proved, for a survey of any size, from the cells of the files to the exact results:
+The proofs take the files at their word. A missing camp or site, or a household under two names, gives wrong results that no proof rules out.
+
+Proved, for a survey of any size, from the cells of the files to the exact results, before they're printed:
 - **Input.** If the files are accepted, each district, site, camp and interview is as its row says, and none is added or lost. The kinds of livestock are those that were named, in that order, or else every column of the interviews that has a heading, besides `household` and `site`. Each draw is from all of the stratum's districts, or all of the district's sites.
-- **Drawn sites.** If they're accepted, they are just those in their file, each on the list of sites, and they are a sample that the plan could draw. The check of their counts refuses no such sample.
-- **Chances.** A counted interview has its own household's chance: the share of possible samples that include at least one of its camps. Each camp that's on the list of sites counts once, in its own district and stratum. That chance is above 0, and at most 1. All of this holds with or without `--drawn`.
+- **Drawn sites.** If they're accepted, they are just those in their file, each on the list of sites, and they are a sample that the plan could draw. No such sample is refused for having too many or too few sites or districts.
+- **Chances.** A counted interview has its own household's chance, by a formula for the chance that the plan draws at least one of its camps. That the formula is right is only tested. Each camp that's on the list of sites counts once, in its own district and stratum. The chance is above 0, and at most 1. All of this holds with or without `--drawn`.
 - **Weights.** Each weight is exactly the reciprocal of its chance.
-- **Flags.** An interview is flagged in just the cases listed above, and then has no weight. One sample could have produced all the interviews that aren't flagged. Without `--drawn`, nothing is flagged if one sample could have produced the whole survey. With it, an interview is flagged just if its site wasn't drawn or isn't one of the household's camps, whatever the other interviews are.
+- **Flags.** An interview is flagged in just the cases listed above, and then has no weight. One sample could have produced all the interviews that aren't flagged. Without `--drawn`, nothing is flagged if one sample could have produced the whole survey. With it, an interview is flagged if, and only if, its site wasn't drawn or isn't one of the household's camps, whatever the other interviews are.
 - **Counting once.** A household is counted at its first interview that isn't flagged, and at no other.
 - **Totals.** There's one for the households, and one for each kind of livestock, from that kind's own counts. No two share a name. `sampled` is the sum of the counted interviews' amounts. Before it's rounded, `weighted` is exactly the sum of those amounts divided by their chances.
-- **One stratum.** Choosing one changes no interview's status, chance or weight. The totals then take just the counted households that have a camp on its list of sites. The interviews that are picked for the table are just those at which these are counted, and those that were held there.
+- **One stratum.** Choosing one changes no interview's status, chance or weight. The totals then add up just the counted households that have a camp at one of its sites. The rows that are picked for the table are each such household's counted interview and every interview that was held in the stratum, and no others.
 
 Proved of the errors, whose variances are themselves only tested:
-- **Rounding.** Given a total and a variance, each of the five numbers is the nearest hundredth to what its rule says, with ties to even. The other four are left out just if the variance is below 0.
+- **Rounding.** Given a total and a variance, each of the five columns is the nearest hundredth to what its rule says, with ties to even. A variance below 0 leaves the other four blank. Otherwise they all have a number, except for `cv_percent` where the total is 0.
 - **Sites that are kept apart.** The places that are found for "errors may be too high" are just those described above. If there are none, any two sites that can be drawn are in some sample together.
 
-Apart from those on the errors, most of these claims are together in [src/survey.stet](src/survey.stet). They rest on two definitions: [src/fieldwork.stet](src/fieldwork.stet) says what a possible sample is, for the flags, and [src/samples.stet](src/samples.stet) has formulas that count the samples, for the chances.
+Apart from those on the errors, most of these claims are together in [src/survey.stet](src/survey.stet). They rest on two definitions: [src/fieldwork.stet](src/fieldwork.stet) says what a possible sample is, for the flags, and [src/samples.stet](src/samples.stet) has the formula for the chances. That formula counts samples as if sites were drawn in all of a household's districts, drawn or not, which makes the samples equally likely. Real samples may not be, so a chance isn't simply the share of them that reach the household.
 
 Only tested:
-- That those formulas agree with listing the samples one by one.
+- That the formula for the chances agrees with listing every sample, each with its own chance of being drawn.
 - That the totals, averaged over every sample, are the true ones, for the whole survey and for a stratum.
 - The joint chances and the variances, including a stratum's. Averaged over every sample, a variance is the true one, or at least that if errors may be too high.
 - That the errors, which usually come from two very close bounds on the variance, are those of its exact value.
 - That `--errors` changes no chance, weight, flag or total.
-- Giving each option's file its own role, splitting the files into cells and `--livestock` into names, reading the name after `--stratum`, and otherwise which files are accepted or refused.
+- Reading the options and the files: giving each file its own role, splitting it into rows and cells, tidying the spaces and letters of names before they're compared, and reading the names after `--livestock` and `--stratum`.
+- Which files are accepted or refused, beyond what's said above.
 - That a survey with no strays prints the same with `--drawn` as without it.
 - The reason that's given for a flag, the warnings and the exit codes.
-- Lowest terms, rounding other than that of the errors, and printing, including that each number goes in its own row and column.
+- Lowest terms, rounding other than that of the errors, and printing, including that just the picked rows are printed, and each number goes in its own row and column.
 
 The tests list every sample of small generated countries, and check the chances, the flags and the printed results against that list, also when the interviews break the plan. A script checks a survey of 20,000 households by another method, and then again with `--drawn` and a stray at every camp that wasn't drawn. Another runs `--errors` on two surveys of 12,000 interviews, and checks one kind of livestock pair by pair. Both also check one stratum. By hand, 250,000 households and as many sites took about 4 seconds and 500 MB, without `--errors`.
 
-The proofs are about runs that finish, and don't rule out a crash. Checked on every run: reducing a fraction leaves no remainder, no denominator is 0, no two counted households have a joint chance of 0, and a household, or a pair of them, never uses more sites or districts than there are. A bug in one of those would stop the program.
+The proofs are about runs that finish, and don't rule out a crash. These are checked as the program runs: reducing a fraction leaves no remainder, no denominator is 0, no joint chance that a variance needs is 0, and a household, or a pair of them, never uses more sites or districts than there are. A bug in one of those would stop the program.
