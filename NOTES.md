@@ -1,8 +1,5 @@
 # Notes
 
-## Open questions
-- With `--stratum`, does a household count if it has a camp there, but is counted at an interview in another stratum? The ticket lists every interview that was held there, and leaves out households with no camp and no interview there, but doesn't say. For now it counts, and that one interview is listed too, since the office asks how many households camp in the province. Its weight allows for being reached at any of its camps, so leaving it out would make the totals too low on average (rule 6), and make them depend on the order of the interviews. As a result, a household counts in each stratum where it camps, and the strata's totals can add up to more than the whole survey's. If they have to add up, each household needs one home stratum, which the files don't give.
-
 ## Rules that must always hold
 1. A household's chance is exactly the chance that the plan draws at least one of its camps.
 2. A household reached at two camps counts once, in its chance and in the totals.
@@ -15,6 +12,7 @@
 9. The variances are fair: averaged over every sample that the plan could draw, and before rounding, each is exactly the true variance of its weighted total. If the plan gets the warning that errors may be too high, it's at least that.
 10. Asking for errors never changes a chance, a weight, a flag or a total.
 11. Choosing a stratum never changes an interview's status, chance or weight.
+12. A household counts in each stratum where it camps, wherever it was interviewed.
 
 ## Other rules
 - Both stages are simple random draws without replacement, within strata. A survey that drew districts in proportion to their size, or sites systematically, has other chances and can't be stated.
