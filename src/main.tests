@@ -759,3 +759,37 @@ test "a negative variance is the stratum's, but sites that are kept apart may be
     expect run_command("{inputs} --errors --stratum Zavkhan").stderr == "survey-weights: {apart}"
   })
 }
+
+const sound_totals =
+  "total,sampled,weighted\nhouseholds,4,9.05\nsheep,740,1593.00\ngoats,315,672.00\n"
+
+fn warned(stdout: Str, message: Str) -> CommandResult {
+  CommandResult { exit_code: 1, stdout, stderr: "survey-weights: {message}\n" }
+}
+
+const row_each = "camps need a row each, but other columns have sites"
+
+test "camps in other columns, headed or not, add nothing but a warning" with scenarios {
+  stdout = "total,sampled,weighted\nhouseholds,4,16.50\nsheep,740,3345.00\ngoats,315,1305.00\n"
+  with_example(() => {
+    write_file(
+      "camps",
+      "household,site,site_2,\nBat,T1,T2,\nDorj,T2,T2,X9\nTuya,C1,,T3\nSaran,O1,K2,\n",
+    )
+    write_file("interviews", sound_interviews.replace("Bat,T2,210,90\n", ""))
+    expect run_command("{inputs} --csv totals") == warned(stdout, "{row_each}: Bat, Tuya, Saran")
+  })
+}
+
+test "another column may repeat a camp that has its own row" with scenarios {
+  with_example(() => {
+    write_sound_survey()
+    write_file(
+      "camps",
+      "household,site,winter_camp\nBat,T1,T2\nBat,T2,T2\nDorj,T2,unknown\n"
+        + "Tuya,C1,\nTuya,T3,C1\nSaran,O1,K2\nSaran,K2,K2\n",
+    )
+    expect run_command("{inputs} --stratum Arkhangai --csv totals")
+      == CommandResult { stdout: sound_totals }
+  })
+}
