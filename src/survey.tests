@@ -827,3 +827,50 @@ test "averaged over every sample, a stratum's totals and variances are fair to a
 
   check_average_variances(samples, surveys, campers)
 }
+
+test "a camp in another column gets a warning just if it's lost, and changes no result" (
+  seed: u64,
+) {
+  var rng = random.new(seed)
+  country = Country(edit rng)
+  [plan, sites, _, interviews] = country.files(country.stray_visits(edit rng))
+  listed = country.districts.sum(district => district.sites)
+  var own_rows = country.visits(Sample { sites: (1 << site_count) - 1, share: 0 })
+  rng.shuffle(edit own_rows)
+
+  // Each row gets three more cells, of which some are sites, listed or not.
+  var rows: List<List<Text>> = [["household", "site", "site_2", "", ""]], losers = List<Text>()
+  for own in own_rows {
+    var row: List<Text> = ["h{own.household}", "s{own.site}"]
+    for _ in 0..3 {
+      (site, is_blank) = (rng.below(site_count), rng.below(4) > 0)
+      row.push(if is_blank { "" } else { "s{site}" })
+      if not is_blank and has(listed & ~country.households[own.household].camps, site) {
+        losers.push_unique(row[0])
+      }
+    }
+
+    rows.push(row)
+  }
+
+  var order = List.filled_by(5, at => at)
+  rng.shuffle(edit order)
+  lines = rows.map(row => order.map(column => row[column]).join(","))
+  survey = Survey.read(
+    sheet_of("plan", "stratum,districts_drawn,district,sites_drawn", plan),
+    sheet_of("sites", "site,district", sites),
+    sheet_of("camps", lines[0], lines[1..].join(" ")),
+    sheet_of("interviews", "household,site,sheep", interviews),
+  )
+
+  two_columns = rows[1..].map(row => row[..2].join(",")).join(" ")
+  plain = survey_of([plan, sites, two_columns, interviews])
+  expect report.tables(survey, errors_of(survey)) == report.tables(plain, errors_of(plain))
+
+  var warnings = report.warnings(plain)
+  if not losers.is_empty() {
+    warnings.insert(0, "camps need a row each, but other columns have sites: {losers.join(", ")}")
+  }
+
+  expect report.warnings(survey) == warnings
+}
