@@ -13,6 +13,7 @@
 10. Asking for errors never changes a chance, a weight, a flag or a total.
 11. Choosing a stratum never changes an interview's status, chance or weight.
 12. A household counts in each stratum where it camps, wherever it was interviewed.
+13. A warning never changes a status, a chance, a weight or a total.
 
 ## Other rules
 - Both stages are simple random draws without replacement, within strata. A survey that drew districts in proportion to their size, or sites systematically, has other chances and can't be stated.

@@ -111,6 +111,7 @@ An interview is flagged, and has no weight, if:
 A household is counted at its first interview that isn't flagged, and its later ones are repeats. Its chance comes from all of its camps, drawn or not. You're warned if a repeat reports different livestock, or if a household has a camp that isn't on the list of sites. Such a camp adds nothing to its chance.
 
 You're also warned of:
+- households that have a listed site in an ignored column of the camps, headed or not, which isn't among their camps: `camps need a row each, but other columns have sites: Bat, Tuya`. Such a cell adds no camp, so the weight may be too high.
 - households that have camps but no interview. If one is a misspelling of another, that other has lost a camp, and its weight may be too high.
 - the first row in each file that has a line break inside quotes. That's harmless in a note, but stray quotes, such as ditto marks, hide the rows between them.
 - two households, two listed sites, two districts or two strata whose names differ only in case, such as `Bat` and `bat`. They stay distinct, since codes may differ in that way.

@@ -45,6 +45,21 @@ pub fn Camps.has(self, household: Str, site: Str) -> Bool {
   @by_household.get(household) is some(sites) and sites.has(site)
 }
 
+// Returns the households that have a listed site in an ignored column, but not among their camps.
+// They're in the order of those rows.
+pub fn Camps.households_with_lost_camps(self, camps: Sheet, frame: Frame) -> List<Text> {
+  household = camps.column("household")
+
+  // A row's own site is among its camps, so only the household's column has to be left out.
+  rows = camps.rows.filter(row => any column, cell in row.cells {
+    column != household
+      and not @has(row.cells[household], cell)
+      and frame.district_by_site.has(cell)
+  })
+
+  Set.of(rows.map(row => row.cells[household])).keys()
+}
+
 pub fn Camps.households(self) -> List<Text> { @by_household.keys() }
 
 fn Camps.of(self, household: Str) -> List<Text> {

@@ -793,3 +793,14 @@ test "another column may repeat a camp that has its own row" with scenarios {
       == CommandResult { stdout: sound_totals }
   })
 }
+
+test "only the first ten households that lose a camp are named" with scenarios {
+  (count, ending) = each((10, ""), (11, ", ..."))
+  rows = List.filled_by(count, at => "{at},T1,T2\n{at},T1,T3\n").join("")
+  with_example(() => {
+    // A household that's named after a site loses no camp by that.
+    write_file("camps", "household,site,site_2\nT4,T1,\n{rows}")
+    expect run_command(inputs).stderr
+      .starts_with("survey-weights: {row_each}: 0, 1, 2, 3, 4, 5, 6, 7, 8, 9{ending}; ")
+  })
+}

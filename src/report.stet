@@ -34,17 +34,18 @@ pub fn totals_csv(survey: Survey, errors: List<Errors>? = none) -> Text {
 }
 
 pub fn warnings(survey: Survey, errors: List<Errors>? = none) -> List<Text> {
-  var all = survey.file_warnings + interview_warnings(survey)
+  var all = survey.file_warnings
+    + naming(
+      "camps need a row each, but other columns have sites",
+      survey.households_with_lost_camps,
+    )
+    + interview_warnings(survey)
   households = survey.uninterviewed()
-  if not households.is_empty() {
-    count = households.size.with_noun("household", "households")
-    all.push("{count} with camps but no interview: {first_names(households)}")
-  }
+  count = households.size.with_noun("household", "households")
+  all += naming("{count} with camps but no interview", households)
 
   clashes = survey.case_clashes().map(clash => "{clash.kind} {clash.spellings.join(" and ")}")
-  if not clashes.is_empty() {
-    all.push("names differ only in case: {first_names(clashes)}")
-  }
+  all += naming("names differ only in case", clashes)
 
   if errors is some(each_total) { all.append(error_warnings(survey.frame, each_total)) }
   all
@@ -57,18 +58,14 @@ fn error_warnings(frame: Frame, errors: [Errors]) -> List<Text> {
 
   places = single_draw_strata(frame).map(name => "stratum {name}")
     + single_draw_districts(frame).map(name => "district {name}")
-  if not places.is_empty() {
-    all.push(
-      "errors may be too high, since some sites are never drawn together: {first_names(places)}"
-    )
-  }
-
-  all
+  all + naming("errors may be too high, since some sites are never drawn together", places)
 }
 
-fn first_names(names: [Text]) -> Text {
+// Returns a warning that gives the first few names, or no warning if there are none.
+fn naming(problem: Str, names: [Text]) -> List<Text> {
+  if names.is_empty() { return [] }
   more = if names.size > max_names_in_warning { ", ..." } else { "" }
-  names.first_items(max_names_in_warning).join(", ") + more
+  ["{problem}: {names.first_items(max_names_in_warning).join(", ")}{more}"]
 }
 
 // Returns a line for each kind of warning that any interview has.

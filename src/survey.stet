@@ -18,6 +18,7 @@ pub type Survey {
   pub readonly drawn: Drawn?,
   pub readonly outcomes: List<Outcome>,
   pub readonly file_warnings: List<Text>,
+  pub readonly households_with_lost_camps: List<Text>,
   // The results are narrowed to this one, but the fields aren't.
   pub readonly stratum: Text? = none,
 }
@@ -121,7 +122,8 @@ pub fn Survey.read(
     interviews_sheet.warning,
     drawn_sheet?.warning,
   ].filter_map(warning => warning)
-  Survey { frame, camps, interviews, drawn, outcomes, file_warnings }
+  households_with_lost_camps = camps.households_with_lost_camps(camps_sheet, frame)
+  Survey { frame, camps, interviews, drawn, outcomes, file_warnings, households_with_lost_camps }
 }
 
 pub data BadStratum { problem: Text }
