@@ -22,6 +22,8 @@ const sound_interviews = """
 
   """
 
+const sound_drawn = "site\nT1\nT2\nC1\nO1\n"
+
 fn with_example(scene: fn()) {
   scenarios.run(
     main,
@@ -802,5 +804,45 @@ test "only the first ten households that lose a camp are named" with scenarios {
     write_file("camps", "household,site,site_2\nT4,T1,\n{rows}")
     expect run_command(inputs).stderr
       .starts_with("survey-weights: {row_each}: 0, 1, 2, 3, 4, 5, 6, 7, 8, 9{ending}; ")
+  })
+}
+
+// Returns the file with another separator, and with one more column at the end.
+fn with_column(file: [u8], separator: Str, heading: Str, cell: Str) -> Text {
+  text = file.replace(",", separator).utf8_lossy()
+  lines = text.lines()
+  List
+    .filled_by(lines.size, at => "{lines[at]}{separator}{if at == 0 { heading } else { cell }}\n")
+    .join("")
+}
+
+test "an extra heading may have a needed one after a comma" with scenarios {
+  separator = each(";", "\t", "|")
+  address = "address (province, district, site, season)"
+  with_example(() => {
+    write_file("plan", with_column(plan, separator, address, "x"))
+    write_file("sites", with_column(sites, separator, address, "x"))
+    write_file("camps", with_column(sound_camps, separator, address, "x"))
+    write_file("interviews", with_column(sound_interviews, separator, address, "x"))
+    write_file(
+      "drawn",
+      with_column(sound_drawn, separator, "province, district", "Arkhangai, Tariat"),
+    )
+    expect run_command("{inputs} --drawn drawn --livestock sheep,goats --csv totals")
+      == CommandResult { stdout: sound_totals }
+  })
+}
+
+const unclear = "the separator is unclear, so put each heading in quotes"
+
+test "a file that can be read in two ways is refused until its headings are quoted" with scenarios {
+  rows = "T1;Tariat, T3\nT2;Tariat, T4\nC1;Chuluut, C2\nO1;Otgon, O2\n"
+  with_example(() => {
+    write_sound_survey()
+    write_file("drawn", "site;reserve district, site\n{rows}")
+    expect run_command("{inputs} --drawn drawn --csv totals") == refusal("drawn:1: {unclear}")
+    write_file("drawn", "\"site\";\"reserve district, site\"\n{rows}")
+    expect run_command("{inputs} --drawn drawn --csv totals")
+      == CommandResult { stdout: sound_totals }
   })
 }
