@@ -1,4 +1,5 @@
 // These tests run the real main on a simulated machine, with the files in example/.
+import random
 import server/scenarios { CommandResult, run_command, start_command, write_file }
 
 const plan: [u8] = embed "../example/plan.csv"
@@ -844,5 +845,61 @@ test "a file that can be read in two ways is refused until its headings are quot
     write_file("drawn", "\"site\";\"reserve district, site\"\n{rows}")
     expect run_command("{inputs} --drawn drawn --csv totals")
       == CommandResult { stdout: sound_totals }
+  })
+}
+
+// How an ignored column imitates the columns that are used, if it's split at another separator.
+type Decoy = lacks_a_heading | lacks_a_cell | agrees | disagrees
+
+// Returns the file with a decoy among its columns, all of which are used.
+fn with_decoy(file: [u8], decoy: Decoy, edit rng: random.Rng) -> Text {
+  text = file.utf8_lossy()
+  var rows = text.lines().map(line => line.split(',').map(cell => "{cell}"))
+  var imitation = copy rows
+  (row, column) = (1 + rng.below(rows.size - 1), rng.below(rows[0].size))
+  match decoy {
+    :lacks_a_heading => imitation[0][column] = "other"
+    :lacks_a_cell => _ = imitation[row].remove(column)
+    :agrees => {}
+    :disagrees => imitation[row][column] += "0"
+  }
+
+  // It has headings of the other files too.
+  extras: List<Text> = ["stratum", "district", "site", "household", "season"]
+  ending = extras.filter(heading => not rows[0].has(heading))
+  var separators = [",", ";", "\t", "|"]
+  rng.shuffle(edit separators)
+  place = rng.below(rows[0].size + 1)
+  for at, parts in imitation {
+    rows[at].insert(place, "note{separators[1]}{(parts + ending).join(separators[1])}")
+  }
+
+  rows.map(cells => cells.join(separators[0])).join("\n")
+}
+
+test "whatever an ignored column imitates, a file is read as written unless that's unclear" (
+  seed: u64,
+) with scenarios {
+  var rng = random.new(seed)
+  files: List<(Str, [u8])> = [
+    ("plan", plan),
+    ("sites", sites),
+    ("camps", sound_camps.bytes),
+    ("interviews", sound_interviews.bytes),
+    ("drawn", sound_drawn.bytes),
+  ]
+  (name, contents) = files[rng.below(files.size)]
+  with_example(() => {
+    write_sound_survey()
+    write_file("drawn", sound_drawn)
+    for decoy in Decoy.all {
+      write_file(name, with_decoy(contents, decoy, edit rng))
+      expect run_command("{inputs} --drawn drawn --livestock sheep,goats --csv totals")
+        == if decoy == :disagrees {
+          refusal("{name}:1: {unclear}")
+        } else {
+          CommandResult { stdout: sound_totals }
+        }
+    }
   })
 }
