@@ -14,12 +14,14 @@
 11. Choosing a stratum never changes an interview's status, chance or weight.
 12. A household counts in each stratum where it camps, wherever it was interviewed.
 13. A warning never changes a status, a chance, a weight or a total.
+14. Whatever its ignored columns hold, a well-formed file is read as it was written, or refused as unclear.
 
 ## Other rules
 - Both stages are simple random draws without replacement, within strata. A survey that drew districts in proportion to their size, or sites systematically, has other chances and can't be stated.
 - Where a household's herds disagree, the first in the file that isn't flagged counts, with a warning.
 - Names of households, sites, districts and strata must match exactly, including case, apart from spaces around them and whether a letter such as й is stored as one character or two. Headings match in any case, and kinds of livestock are printed in lower case.
-- Cells may be separated by commas, semicolons, tabs or bars. In a file of one column, a name may have a comma without quotes. Blank rows are skipped, even above the headings. Any other row must have a cell for each heading. Extra columns are ignored, except in the interviews, where every one is livestock unless `--livestock` names the kinds. Even ignored columns can't share a heading.
+- The columns that the interviews need include those that `--livestock` names. If two separators fit a file and agree, one that repeats no heading is preferred, and then the one that gives more columns. If none fits, the fault is reported under the one that finds the most needed headings, and then splits the most rows.
+- Blank rows are skipped, even above the headings. Any other row must have a cell for each heading. Extra columns are ignored, except in the interviews, where every one is livestock unless `--livestock` names the kinds. Even ignored columns can't share a heading.
 - `--livestock` is split at every comma, so it can't name a heading that has one.
 - With `--stratum`, any camp on that stratum's list of sites brings a household in, even one that the plan can't draw. A flagged interview there doesn't. Repeats and flagged interviews that were held elsewhere aren't listed, even for a household that camps there.
 - `--stratum` is checked after the files, so a fault in a file is reported first.

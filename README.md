@@ -40,6 +40,8 @@ In each stratum, such as a province, a fixed number of districts is drawn. In ea
 
 The files are CSV in UTF-8. No two districts, and no two sites, may share a name, so use codes where names repeat.
 
+Cells may be separated by commas, semicolons, tabs or bars. Each file is read by the separator that gives it the columns it needs, and gives every row a cell for each heading. If two do, and they disagree on a column that's used, the file is refused with `the separator is unclear`. Putting each heading in quotes settles that. In a file of one column, a name may have a comma without quotes.
+
 Every other column of the interviews is taken for livestock. If some aren't, such as `year` or `date`, name the kinds with `--livestock goats,sheep`. Their totals come in that order, and the other columns are ignored, also when a repeat is compared. Names match in any case, as headings do. One that's blank, given twice, not a column, or is `household`, `site` or `households` is refused.
 
 The drawn sites have to be a sample that the plan could draw, or they're refused:

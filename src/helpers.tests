@@ -2,10 +2,11 @@
 import ./camps { Camps }
 import ./frame { Frame }
 import ./interviews { Interviews }
-import ./sheet { Sheet }
+import ./sheet { Columns, Sheet }
 
 pub fn sheet_of(file: Str, header: Str, rows: Str) -> Sheet {
-  Sheet.parse(file, "{header}\n{rows.replace(" ", "\n")}")
+  columns = Columns { needed: header.split(',').map(heading => "{heading}") }
+  Sheet.parse(file, "{header}\n{rows.replace(" ", "\n")}", columns)
 }
 
 pub fn frame_of(plan: Str, sites: Str) -> Frame {

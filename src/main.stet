@@ -4,7 +4,7 @@ import system
 import ./errors { errors_of }
 import ./kinds { BadKind, Kinds }
 import ./report
-import ./sheet { BadInput, Sheet }
+import ./sheet { BadInput, Columns, Sheet }
 import ./survey { BadStratum, Survey }
 
 // Computes each household's exact chance of being surveyed, its weight, and weighted livestock
@@ -31,17 +31,23 @@ const needs_a_look: u8 = 1
 const bad_input: u8 = 2
 const output_lost: u8 = 3
 
-fn read_sheet(file: cli.File) -> Sheet { Sheet.parse(file.text(), io.read_text(file.path())) }
+fn read_sheet(file: cli.File, needed: [Text], uses_others: Bool = false) -> Sheet {
+  Sheet.parse(file.text(), io.read_text(file.path()), Columns { needed, uses_others })
+}
 
 fn read_survey(options: Options) -> Survey {
   livestock = options.livestock.map(list => Kinds.parse(list))
   var survey = Survey.read(
-    read_sheet(options.plan),
-    read_sheet(options.sites),
-    read_sheet(options.camps),
-    read_sheet(options.interviews),
+    read_sheet(options.plan, ["stratum", "districts_drawn", "district", "sites_drawn"]),
+    read_sheet(options.sites, ["site", "district"]),
+    read_sheet(options.camps, ["household", "site"]),
+    read_sheet(
+      options.interviews,
+      ["household", "site"] + (livestock?.names else []),
+      uses_others: livestock is none,
+    ),
     livestock,
-    options.drawn.map(file => read_sheet(file)),
+    options.drawn.map(file => read_sheet(file, ["site"])),
   )
   if options.stratum is some(name) { survey.choose_stratum(name) }
   survey

@@ -903,3 +903,10 @@ test "whatever an ignored column imitates, a file is read as written unless that
     }
   })
 }
+
+test "without --livestock, every column of the interviews has to be clear" with scenarios {
+  with_example(() => {
+    write_file("interviews", "household;site;sheep;x,household,site,yaks\nBat;T1;5;6,Bat,T1,7\n")
+    expect run_command(inputs) == refusal("interviews:1: {unclear}")
+  })
+}

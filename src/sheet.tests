@@ -1,5 +1,9 @@
+fn parse(text: Str, needed: [Text] = ["site"]) -> Sheet {
+  Sheet.parse("a.csv", text, Columns { needed })
+}
+
 fn first_count(text: Str) -> Size {
-  sheet = Sheet.parse("a.csv", text)
+  sheet = parse(text, ["goats"])
   column = sheet.column("goats")
   sheet.count(sheet.rows[0], column)
 }
@@ -10,7 +14,7 @@ fn problem_with(text: Str) -> Text {
 }
 
 test "a spreadsheet's export is read as it is" {
-  sheet = Sheet.parse("a.csv", "\u{feff}Site; ЯМАА \r\n;\r\n\"Хужирт; 1\"; 12\r\n")
+  sheet = parse("\u{feff}Site; ЯМАА \r\n;\r\n\"Хужирт; 1\"; 12\r\n")
   expect sheet.headings == ["site", "ямаа"]
   expect sheet.rows == [Row { line: 3, cells: ["Хужирт; 1", "12"] }]
 }
@@ -38,7 +42,7 @@ test "a blank row is skipped wherever it is, whatever separates the cells" {
   blank = each("", "  ", ",", " , ", ",,,", `"",""`)
   var lines: List<Text> = ["site,goats", "a,1", "b,2"]
   lines.insert(each(0..=3), blank)
-  sheet = Sheet.parse("a.csv", lines.join("\n").replace(",", each(",", ";", "\t", "|")))
+  sheet = parse(lines.join("\n").replace(",", each(",", ";", "\t", "|")))
   expect sheet.headings == ["site", "goats"]
   expect sheet.rows.map(row => row.cells.join("/")) == ["a/1", "b/2"]
   expect sheet.rows.map(row => lines[row.line - 1]) == ["a,1", "b,2"]
@@ -71,7 +75,7 @@ test "a row never vanishes unnoticed, wherever quotes stray" (quotes: List<Stray
 
   separator = each(",", ";", "\t", "|")
   text = cells.chunks(3).map(row => row.join(separator)).join(each("\n", "\r\n"))
-  sheet = Sheet.parse("a.csv", text) catch _ {
+  sheet = parse(text) catch _ {
     expect not quotes.is_empty()
     return
   }
@@ -84,7 +88,7 @@ test "a note of several lines is read in any cell, with a warning that names its
   at = each(0..9)
   cells[at] = "by the well, north side\nleft in may, back in june"
   text = cells.chunks(3).map(row => row.map(cell => "\"{cell}\"").join(",")).join("\n")
-  sheet = Sheet.parse("a.csv", text)
+  sheet = parse(text)
   expect sheet.headings + sheet.rows.flat_map(row => row.cells) == cells
   expect sheet.warning == "a.csv:{at / 3 + 1}: quotes join several lines into one row"
 }
@@ -102,7 +106,7 @@ test "a file reads back as it was written, whatever other separators its cells h
   headings.insert(column, extra)
   cells.insert(column, extra)
   between = separator + if separator == "\t" { "" } else { each("", " ", "\t") }
-  sheet = Sheet.parse("a.csv", "{headings.join(between)}\n{cells.join(between)}\n")
+  sheet = parse("{headings.join(between)}\n{cells.join(between)}\n", ["household", "site"])
   expect sheet.headings == headings
   expect sheet.rows == [Row { line: 2, cells }]
 }
@@ -110,10 +114,54 @@ test "a file reads back as it was written, whatever other separators its cells h
 test "a file of one column reads back, whatever separator its cells have" {
   (name, blank) = ("Khujirt{each(",", ";", "\t", "|")} 1", each("", " "))
   quote = each("", "\"")
-  sheet = Sheet.parse("a.csv", "Site\nT1\n{blank}\n{quote}{name}{quote}\n")
+  sheet = parse("Site\nT1\n{blank}\n{quote}{name}{quote}\n")
   expect sheet.rows.map(row => row.cells) == [["T1"], [name]]
 }
 
 test "a blank row in a file of one column may be a line of commas" {
-  expect Sheet.parse("a.csv", "site\n,,\nT1\n").rows == [Row { line: 3, cells: ["T1"] }]
+  expect parse("site\n,,\nT1\n").rows == [Row { line: 3, cells: ["T1"] }]
+}
+
+const unclear = "the separator is unclear, so put each heading in quotes"
+
+test "a fault is reported where it is, though another separator goes wrong sooner" {
+  header = "site;goats;herd (sheep, goats, yaks)"
+  expect first_count("{header}\na;1;x\nb;2;x\nc;3") fails BadInput { line: 4, .. }
+  expect problem_with("{header}\na;1;x\nb;2;\"x") == "a.csv:3: a quote isn't closed"
+  expect parse("{header}\na;1;x", ["household", "goats"]).column("household") fails BadInput {
+    line: 1,
+    ..,
+  }
+}
+
+test "a column with no heading after a tab isn't taken for part of a lone column" {
+  expect parse("site\t\nT1\tby the well") fails BadInput {
+    file: "a.csv",
+    line: 1,
+    problem: unclear,
+  }
+
+  expect first_count("goats\t\n7\t") == 7
+  expect first_count("goats\t\n7") == 7
+}
+
+test "of two readings that agree, one with no repeated heading is taken, and then the wider" {
+  expect parse("site;a,x,x,site\nT1;b,c,d,T1").headings == ["site", "a,x,x,site"]
+  expect parse("site;a;b,site\nT1;c;d,T1").headings == ["site", "a", "b,site"]
+}
+
+test "a repeated heading doesn't hand a file to another separator" {
+  expect problem_with("goats;a;a;b, goats\n1;x;x;x, 2") == "a.csv:1: {unclear}"
+}
+
+test "if the other columns are used, two readings have to agree on those too" {
+  columns = Columns { needed: ["site"], uses_others: true }
+  expect Sheet.parse("a.csv", "\nsite;goats;a,site,yaks\nT1;1;2,T1,3", columns) fails BadInput {
+    file: "a.csv",
+    line: 2,
+    problem: unclear,
+  }
+
+  expect Sheet.parse("a.csv", "site\t,\tgoats\t,\tyaks\nT1\t,\t1\t,\t3", columns).headings
+    == ["site", "goats", "yaks"]
 }
