@@ -910,3 +910,18 @@ test "without --livestock, every column of the interviews has to be clear" with 
     expect run_command(inputs) == refusal("interviews:1: {unclear}")
   })
 }
+
+const no_interview = "strata with no interview"
+
+test "a stratum with no interview gets a warning, whatever the options" with scenarios {
+  stdout = "total,sampled,weighted\nhouseholds,3,6.80\nsheep,440,918.00\ngoats,255,537.00\n"
+  with_example(() => {
+    write_file("camps", sound_camps.replace("Saran,O1\nSaran,K2\n", ""))
+    write_file("interviews", sound_interviews.replace("Saran,O1,300,60\n", ""))
+    write_file("drawn", sound_drawn)
+    for options in ["", "--drawn drawn", "--stratum Arkhangai"] {
+      expect run_command("{inputs} --csv totals {options}")
+        == warned(stdout, "{no_interview}: Zavkhan")
+    }
+  })
+}
