@@ -345,6 +345,32 @@ fn Country.unvisited_warnings(self, visits: [Visit]) -> List<Text> {
   ["{count} with camps but no interview: {names.join(", ")}"]
 }
 
+fn Country.missing_strata_warnings(self, samples: [Sample], visits: [Visit]) -> List<Text> {
+  missing = @strata().filter(stratum => {
+    sites = @sites_in(stratum)
+    share_reaching(samples, sites) > 0 and visits.all(visit => not has(sites, visit.site))
+  })
+
+  if missing.is_empty() { return [] }
+  ["strata with no interview: {missing.map(stratum => "r{stratum}").join(", ")}"]
+}
+
+test "a stratum that any sample reaches never lacks all of its interviews unnoticed" (seed: u64) {
+  var rng = random.new(seed)
+  country = Country(edit rng)
+  samples = country.samples()
+  sample = samples[rng.below(samples.size)]
+  var all = country.visits(sample) + country.stray_visits(edit rng)
+  rng.shuffle(edit all)
+  for kept in 0..=all.size {
+    visits = all[..kept]
+    for survey in [country.survey(visits), country.survey_given(sample, visits)] {
+      expect report.warnings(survey).filter(warning => warning.starts_with("strata"))
+        == country.missing_strata_warnings(samples, visits)
+    }
+  }
+}
+
 test "what's printed has the model's weights, totals and warnings" (seed: u64) {
   var rng = random.new(seed)
   country = Country(edit rng)
@@ -404,6 +430,7 @@ test "what's printed has the model's weights, totals and warnings" (seed: u64) {
   expect report.warnings(survey)
     == warnings.map((warning, count) => "{count.with_noun("interview", "interviews")} {warning}")
       + country.unvisited_warnings(visits)
+      + country.missing_strata_warnings(samples, visits)
 }
 
 // Returns the files of a survey that has nothing amiss.
