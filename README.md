@@ -117,6 +117,7 @@ You're also warned of:
 - households that have camps but no interview. If one is a misspelling of another, that other has lost a camp, and its weight may be too high.
 - the first row in each file that has a line break inside quotes. That's harmless in a note, but stray quotes, such as ditto marks, hide the rows between them.
 - two households, two listed sites, two districts or two strata whose names differ only in case, such as `Bat` and `bat`. They stay distinct, since codes may differ in that way.
+- strata where the plan can draw a site, but no interview was held: `strata with no interview: Zavkhan`. A repeat or a flagged interview counts as held, and `--drawn` makes no difference.
 
 **Other misspellings can go unnoticed.** A household that's listed and interviewed as both `Bat` and `Batt` counts twice, and a stratum that's spelled in two ways is two strata, with other chances.
 

@@ -143,6 +143,11 @@ pub fn Frame.district_name(self, site: Str) -> Text? {
   @district_by_site.get(site)
 }
 
+// Returns the strata's names, in the order of their first rows in the plan.
+pub fn Frame.strata(self) -> List<Text> {
+  Set.of(@districts.values().map(district => district.stratum.name)).keys()
+}
+
 pub fn Frame.has_stratum(self, name: Str) -> Bool {
   @districts.any((_, district) => district.stratum.name == name)
 }

@@ -8,6 +8,7 @@ const camps: [u8] = embed "../example/camps.csv"
 const interviews: [u8] = embed "../example/interviews.csv"
 const inputs = "--plan plan --sites sites --camps camps --interviews interviews"
 const one_flagged = "survey-weights: 1 interview flagged and given no weight\n"
+const no_interview = "strata with no interview"
 const weights_header = "household,site,status,chance,weight,chance_decimal,weight_decimal,note"
 
 const sound_camps =
@@ -66,6 +67,12 @@ test "the example's totals, as CSV" with scenarios {
   })
 }
 
+// Leaves Zavkhan out of the plan and the sites, so that it needs no interview.
+fn write_arkhangai() {
+  write_file("plan", plan.cut_bytes("Zavkhan").0)
+  write_file("sites", sites.cut_bytes("O1").0)
+}
+
 test "a survey with nothing amiss prints both tables, and exits with 0" with scenarios {
   stdout = """
     household  site  status   chance  weight  chance_decimal  weight_decimal  note
@@ -78,6 +85,7 @@ test "a survey with nothing amiss prints both tables, and exits with 0" with sce
 
     """
   with_example(() => {
+    write_arkhangai()
     write_file("camps", "household,site\nBat,T1\nBat,T2\n")
     write_file("interviews", "household,site,Ямаа\nBat,T2,10\nBat,T1,10\n")
     expect run_command(inputs) == CommandResult { stdout }
@@ -94,10 +102,15 @@ test "an unlisted camp, and herds that differ, are pointed out" with scenarios {
   stderr = "survey-weights: 1 interview with a camp that isn't on the list of sites; "
     + "1 interview repeated with different livestock\n"
   with_example(() => {
+    write_arkhangai()
     write_file("camps", "household,site\nBat,T1\nBat,t3\nBat,T2\nBat,T9\n")
     write_file("interviews", "household,site,sheep\nBat,T1,10\nBat,T2,11\n")
     expect run_command("{inputs} --csv weights") == CommandResult { exit_code: 1, stdout, stderr }
   })
+}
+
+fn warned(stdout: Str, message: Str) -> CommandResult {
+  CommandResult { exit_code: 1, stdout, stderr: "survey-weights: {message}\n" }
 }
 
 fn refusal(message: Str) -> CommandResult {
@@ -127,6 +140,7 @@ test "CSV output has each name just as it was given" with scenarios {
   name = `"=Бат, ""Том"""`
   stdout = "{weights_header}\n{name},T2,counted,1/3,3,0.3333333333,3.000000,\n"
   with_example(() => {
+    write_arkhangai()
     write_file("camps", "season,site,household\nwinter,T2,{name}\n")
     write_file("interviews", "household,site\n{name},T2\n")
     expect run_command("{inputs} --csv weights") == CommandResult { stdout }
@@ -135,6 +149,7 @@ test "CSV output has each name just as it was given" with scenarios {
 
 test "two ditto marks can't hide a camp unnoticed" with scenarios {
   with_example(() => {
+    write_arkhangai()
     write_file("camps", "household,site,season\nDorj,T2,winter\nBat,T1,\"\nBat,T2,\"\n")
     write_file("interviews", "household,site\nDorj,T2\nBat,T1\n")
     run = run_command(inputs)
@@ -155,6 +170,7 @@ test "joined lines are pointed out in any of the files" with scenarios {
 
 test "a camp under a misspelled household is pointed out" with scenarios {
   with_example(() => {
+    write_arkhangai()
     write_file("camps", "household,site\nBat,T1\nBatt,T2\n")
     write_file("interviews", "household,site\nBat,T1\n")
     run = run_command(inputs)
@@ -170,7 +186,7 @@ test "only the first ten households with no interview are named" with scenarios 
     write_file("interviews", "household,site\n")
     expect run_command(inputs).stderr
       == "survey-weights: {count} households with camps but no interview: "
-        + "0, 1, 2, 3, 4, 5, 6, 7, 8, 9{ending}\n"
+        + "0, 1, 2, 3, 4, 5, 6, 7, 8, 9{ending}; {no_interview}: Arkhangai, Zavkhan\n"
   })
 }
 
@@ -183,6 +199,7 @@ test "a name is the same whether its й is stored as one character or two" with 
 
     """
   with_example(() => {
+    write_arkhangai()
     for file in ["camps", "interviews"] { write_file(file, "household,site\n{one},T1\n{two},T2\n") }
     expect run_command("{inputs} --csv weights") == CommandResult { stdout }
   })
@@ -209,7 +226,8 @@ test "a household that's typed in two cases counts twice, with a warning" with s
 
 test "a stratum that's typed in two cases is two strata, with a warning" with scenarios {
   stdout = "total,sampled,weighted\nhouseholds,4,8.60\nsheep,740,1458.00\ngoats,315,645.00\n"
-  stderr = "survey-weights: names differ only in case: strata Zavkhan and zavkhan\n"
+  stderr = "survey-weights: names differ only in case: strata Zavkhan and zavkhan; "
+    + "{no_interview}: zavkhan\n"
   with_example(() => {
     write_sound_survey()
     write_file("plan", plan.replace("Zavkhan,1,Ider", "zavkhan,1,Ider"))
@@ -225,7 +243,8 @@ test "only the first ten names in two cases are given, whatever their kinds" wit
     for file in ["camps", "interviews"] { write_file(file, rows) }
     write_file("plan", plan.replace("Zavkhan,1,Ider", "zavkhan,1,Ider"))
     expect run_command(inputs).stderr
-      == "survey-weights: names differ only in case: {first_nine}, {ending}\n"
+      == "survey-weights: names differ only in case: {first_nine}, {ending}; "
+        + "{no_interview}: Zavkhan, zavkhan\n"
   })
 }
 
@@ -258,6 +277,7 @@ test "--livestock names the kinds, in the order of their totals" with scenarios 
 
 test "a repeat is still compared on the kinds that are named" with scenarios {
   with_example(() => {
+    write_arkhangai()
     write_file("camps", "household,site\nBat,T1\nBat,T2\n")
     write_file("interviews", "household,site,sheep,goats\nBat,T1,10,5\nBat,T2,10,6\n")
     expect run_command("{inputs} --livestock sheep").exit_code == 0
@@ -547,7 +567,7 @@ test "if nobody is counted, every variance is 0" with scenarios {
   })
 }
 
-const too_high = "survey-weights: errors may be too high, since some sites are never drawn together"
+const too_high = "errors may be too high, since some sites are never drawn together"
 
 test "a plan that keeps sites apart gets a warning, unless no errors are printed" with scenarios {
   totals = """
@@ -565,7 +585,7 @@ test "a plan that keeps sites apart gets a warning, unless no errors are printed
     Saran,O1,counted,4/9,9/4,0.4444444444,2.250000,
 
     """
-  stderr = "{too_high}: stratum Zavkhan, "
+  stderr = "survey-weights: {too_high}: stratum Zavkhan, "
     + "district Chuluut, district Khangai, district Otgon, district Ider\n"
   with_example(() => {
     write_sound_survey()
@@ -588,7 +608,8 @@ test "the first ten places that keep sites apart are named, strata first" with s
       "household,site",
     )
     expect run_command("{inputs} --errors").stderr
-      == "{too_high}: stratum Z, stratum A, {first_eight}{ending}\n"
+      == "survey-weights: {no_interview}: M, Z, A; "
+        + "{too_high}: stratum Z, stratum A, {first_eight}{ending}\n"
   })
 }
 
@@ -623,7 +644,7 @@ test "--stratum narrows both tables, and notes keep the file's lines" with scena
     """
   with_example(() => {
     write_three_strata()
-    expect run_command("{inputs} --stratum Arkhangai") == CommandResult { stdout }
+    expect run_command("{inputs} --stratum Arkhangai") == warned(stdout, "{no_interview}: Увс")
   })
 }
 
@@ -638,7 +659,7 @@ test "a stratum has its own errors, and spaces around its name don't matter" wit
   with_example(() => {
     write_three_strata()
     expect run_command("{inputs} --stratum ' Zavkhan ' --errors --csv totals")
-      == CommandResult { stdout }
+      == warned(stdout, "{no_interview}: Увс")
   })
 }
 
@@ -656,7 +677,7 @@ test "a stratum lists its strays, and needs the whole survey's drawn sites" with
     write_three_strata("Bold,K1", "Bold,K1,55,5")
     write_file("drawn", "site\nT1\nT2\nC1\nC2\nO1\nO3\nI1\nI2\nS1\nS2\n")
     expect run_command("{inputs} --stratum Arkhangai --csv weights --drawn drawn")
-      == CommandResult { exit_code: 1, stdout, stderr: one_flagged }
+      == warned(stdout, "1 interview flagged and given no weight; {no_interview}: Увс")
 
     write_three_strata()
     write_file("drawn", "site\nT1\nT2\nC1\nC2\n")
@@ -682,7 +703,7 @@ test "an interview at an unlisted site is in no stratum, but still gets its warn
   with_example(() => {
     write_three_strata("Bold,X9", "Bold,X9,55,5")
     expect run_command("{inputs} --stratum Zavkhan --livestock goats")
-      == CommandResult { exit_code: 1, stdout, stderr: one_flagged }
+      == warned(stdout, "1 interview flagged and given no weight; {no_interview}: Увс")
   })
 }
 
@@ -698,7 +719,7 @@ test "a stratum where nobody camps has totals and variances of 0" with scenarios
     """
   with_example(() => {
     write_three_strata()
-    expect run_command("{inputs} --stratum Увс --errors") == CommandResult { stdout }
+    expect run_command("{inputs} --stratum Увс --errors") == warned(stdout, "{no_interview}: Увс")
   })
 }
 
@@ -765,10 +786,6 @@ test "a negative variance is the stratum's, but sites that are kept apart may be
 
 const sound_totals =
   "total,sampled,weighted\nhouseholds,4,9.05\nsheep,740,1593.00\ngoats,315,672.00\n"
-
-fn warned(stdout: Str, message: Str) -> CommandResult {
-  CommandResult { exit_code: 1, stdout, stderr: "survey-weights: {message}\n" }
-}
 
 const row_each = "camps need a row each, but other columns have sites"
 
@@ -911,8 +928,6 @@ test "without --livestock, every column of the interviews has to be clear" with 
   })
 }
 
-const no_interview = "strata with no interview"
-
 test "a stratum with no interview gets a warning, whatever the options" with scenarios {
   stdout = "total,sampled,weighted\nhouseholds,3,6.80\nsheep,440,918.00\ngoats,255,537.00\n"
   with_example(() => {
@@ -923,5 +938,16 @@ test "a stratum with no interview gets a warning, whatever the options" with sce
       expect run_command("{inputs} --csv totals {options}")
         == warned(stdout, "{no_interview}: Zavkhan")
     }
+  })
+}
+
+test "only the first ten strata with no interview are named" with scenarios {
+  (count, ending) = each((10, ""), (11, ", ..."))
+  plan_rows = List.filled_by(count, at => "{at},1,d{at},1").join(" ")
+  site_rows = List.filled_by(count, at => "s{at},d{at}").join(" ")
+  with_example(() => {
+    write_survey(plan_rows, site_rows, "", "household,site")
+    expect run_command(inputs).stderr
+      == "survey-weights: {no_interview}: 0, 1, 2, 3, 4, 5, 6, 7, 8, 9{ending}\n"
   })
 }

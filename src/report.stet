@@ -5,6 +5,7 @@ import unicode
 import ./errors { Errors }
 import ./fraction { Fraction }
 import ./frame { Frame }
+import ./gaps { strata_with_no_interview }
 import ./single_draws { single_draw_districts, single_draw_strata }
 import ./survey { Survey, Warning }
 import ./totals { totals }
@@ -46,6 +47,10 @@ pub fn warnings(survey: Survey, errors: List<Errors>? = none) -> List<Text> {
 
   clashes = survey.case_clashes().map(clash => "{clash.kind} {clash.spellings.join(" and ")}")
   all += naming("names differ only in case", clashes)
+  all += naming(
+    "strata with no interview",
+    strata_with_no_interview(survey.frame, survey.interviews.all),
+  )
 
   if errors is some(each_total) { all.append(error_warnings(survey.frame, each_total)) }
   all

@@ -433,7 +433,7 @@ test "what's printed has the model's weights, totals and warnings" (seed: u64) {
       + country.missing_strata_warnings(samples, visits)
 }
 
-// Returns the files of a survey that has nothing amiss.
+// Returns the files of a survey that has nothing amiss, except that it may miss whole places.
 fn sound_files(edit rng: random.Rng) -> [Text; 4] {
   var country = Country(edit rng)
   samples = country.samples()
@@ -446,12 +446,17 @@ fn sound_files(edit rng: random.Rng) -> [Text; 4] {
   country.files(country.visits(sample))
 }
 
+// Leaves out the warnings that those files may have already, since they don't point to a mistake.
+fn warns_of_mistake(survey: Survey) -> Bool {
+  report.warnings(survey).any(warning => not warning.starts_with("strata with no interview"))
+}
+
 // The plan is left out, since a misspelled stratum makes another plan that may be just as valid.
 test "a misspelled name never changes the results unnoticed" (seed: u64) {
   var rng = random.new(seed)
   files = sound_files(edit rng)
   sound = survey_of(files)
-  expect report.warnings(sound).is_empty()
+  expect not warns_of_mistake(sound)
 
   for file in 1..files.size {
     for at, byte in files[file].bytes {
@@ -459,7 +464,7 @@ test "a misspelled name never changes the results unnoticed" (seed: u64) {
       var misspelled = copy files
       misspelled[file].insert(at, "x")
       survey = survey_of(misspelled) catch _ { continue }  // A refusal is noticed.
-      expect not report.warnings(survey).is_empty() or report.tables(survey) == report.tables(sound)
+      expect warns_of_mistake(survey) or report.tables(survey) == report.tables(sound)
     }
   }
 }
@@ -482,7 +487,7 @@ test "names in another case never change the results unnoticed, in any of the fi
     }
 
     survey = survey_of(retyped) catch _ { continue }  // A refusal is noticed.
-    expect not report.warnings(survey).is_empty() or report.tables(survey).lower_ascii() == sound
+    expect warns_of_mistake(survey) or report.tables(survey).lower_ascii() == sound
   }
 }
 
