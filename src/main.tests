@@ -9,6 +9,7 @@ const interviews: [u8] = embed "../example/interviews.csv"
 const inputs = "--plan plan --sites sites --camps camps --interviews interviews"
 const one_flagged = "survey-weights: 1 interview flagged and given no weight\n"
 const no_interview = "strata with no interview"
+const never_drawn = "the plan never draws some sites"
 const weights_header = "household,site,status,chance,weight,chance_decimal,weight_decimal,note"
 
 const sound_camps =
@@ -949,5 +950,18 @@ test "only the first ten strata with no interview are named" with scenarios {
     write_survey(plan_rows, site_rows, "", "household,site")
     expect run_command(inputs).stderr
       == "survey-weights: {no_interview}: 0, 1, 2, 3, 4, 5, 6, 7, 8, 9{ending}\n"
+  })
+}
+
+test "places that the plan never draws get a warning, whichever stratum is chosen" with scenarios {
+  stdout = "total,sampled,weighted\nhouseholds,1,3.00\nsheep,80,240.00\ngoats,45,135.00\n"
+  warning = "{never_drawn}: stratum Uvs, district Ider"
+  with_example(() => {
+    write_sound_survey()
+    write_file("plan", concat([plan.replace("Ider,1", "Ider,0"), "Uvs,0,Sagil,2\n"]))
+    write_file("sites", concat([sites, "S1,Sagil\nS2,Sagil\n"]))
+    write_file("camps", sound_camps + "Dorj,S1\n")
+    expect run_command("{inputs} --stratum Uvs --csv totals") == warned(stdout, warning)
+    expect run_command("{inputs} --stratum Arkhangai --csv totals") == warned(sound_totals, warning)
   })
 }
