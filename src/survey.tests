@@ -371,6 +371,27 @@ test "a stratum that any sample reaches never lacks all of its interviews unnoti
   }
 }
 
+fn Country.undrawn_warnings(self, samples: [Sample]) -> List<Text> {
+  var places = @strata()
+    .filter(stratum => @sites_in(stratum) != 0 and @districts_drawn[stratum] == 0)
+    .map(stratum => "stratum r{stratum}")
+  for at, district in @districts {
+    is_missed = members(district.sites).any(site => share_reaching(samples, 1 << site) == 0)
+    if is_missed and not places.has("stratum r{district.stratum}") { places.push("district d{at}") }
+  }
+
+  if places.is_empty() { return [] }
+  ["the plan never draws some sites: {places.join(", ")}"]
+}
+
+test "a site that's in no sample never goes unnoticed, whoever is interviewed" (seed: u64) {
+  var rng = random.new(seed)
+  country = Country(edit rng)
+  warnings = report.warnings(country.survey(country.stray_visits(edit rng)))
+  expect warnings.filter(warning => warning.starts_with("the plan"))
+    == country.undrawn_warnings(country.samples())
+}
+
 test "what's printed has the model's weights, totals and warnings" (seed: u64) {
   var rng = random.new(seed)
   country = Country(edit rng)
@@ -431,6 +452,7 @@ test "what's printed has the model's weights, totals and warnings" (seed: u64) {
     == warnings.map((warning, count) => "{count.with_noun("interview", "interviews")} {warning}")
       + country.unvisited_warnings(visits)
       + country.missing_strata_warnings(samples, visits)
+      + country.undrawn_warnings(samples)
 }
 
 // Returns the files of a survey that has nothing amiss, except that it may miss whole places.
