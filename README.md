@@ -118,6 +118,9 @@ You're also warned of:
 - the first row in each file that has a line break inside quotes. That's harmless in a note, but stray quotes, such as ditto marks, hide the rows between them.
 - two households, two listed sites, two districts or two strata whose names differ only in case, such as `Bat` and `bat`. They stay distinct, since codes may differ in that way.
 - strata where the plan can draw a site, but no interview was held: `strata with no interview: Zavkhan`. A repeat or a flagged interview counts as held, and `--drawn` makes no difference.
+- sites that the plan can't draw, since the totals miss everyone who stays there: `the plan never draws some sites: stratum Uvs, district Ider`. It names each stratum that has sites and draws no districts, and then each district of the other strata that has sites and draws none.
+
+The warnings above give ten names at most, and those of places come in the plan's order. None of them changes a status, a chance, a weight or a total.
 
 **Other misspellings can go unnoticed.** A household that's listed and interviewed as both `Bat` and `Batt` counts twice, and a stratum that's spelled in two ways is two strata, with other chances.
 

@@ -13,3 +13,12 @@ test unvisited {
   "bat,b"       => "Z"
   "bat,b bat,c" => ""
 }
+
+test "a place that draws nothing is named only if it has sites, and its stratum isn't" {
+  frame = frame_of(
+    "Z,0,A,0 N,1,G,0 S,0,B,1 Z,0,C,0 Z,0,D,1 W,0,E,0 N,1,H,0 N,1,F,0",
+    "b,B c,C d,D f,F g,G",
+  )
+  expect undrawn_strata(frame) == ["Z", "S"]
+  expect undrawn_districts(frame) == ["G", "F"]
+}

@@ -359,7 +359,8 @@ test "a stratum's drawn districts may fall short only by those that draw no site
     write_file("plan", plan.replace("Chuluut,1", "Chuluut,0"))
     write_file("camps", sound_camps.replace("Tuya,C1\nTuya,T3\n", ""))
     write_file("interviews", sound_interviews.replace("Tuya,C1,150,120\n", ""))
-    expect run_command("{inputs} --drawn drawn --csv weights") == CommandResult { stdout }
+    expect run_command("{inputs} --drawn drawn --csv weights")
+      == warned(stdout, "{never_drawn}: district Chuluut")
   })
 }
 
@@ -535,7 +536,8 @@ test "the errors of the largest count are exact, beside places that draw nothing
       "Bat,T1 Bat,M1 Saran,O1 Saran,T3",
       "household,site,sheep,goats Bat,T1,72057594037927936,0 Saran,O1,5,7",
     )
-    expect run_command("{inputs} --errors --csv totals") == CommandResult { stdout }
+    expect run_command("{inputs} --errors --csv totals")
+      == warned(stdout, "{never_drawn}: stratum Khovd, district Chuluut")
   })
 }
 
@@ -963,5 +965,17 @@ test "places that the plan never draws get a warning, whichever stratum is chose
     write_file("camps", sound_camps + "Dorj,S1\n")
     expect run_command("{inputs} --stratum Uvs --csv totals") == warned(stdout, warning)
     expect run_command("{inputs} --stratum Arkhangai --csv totals") == warned(sound_totals, warning)
+  })
+}
+
+test "the first ten places that are never drawn are named, strata first" with scenarios {
+  (count, ending) = each((9, ""), (10, ", ..."))
+  plan_rows = List.filled_by(count, at => "M,1,{at},0 ").join("") + "Z,0,z,1"
+  site_rows = List.filled_by(count, at => "s{at},{at} ").join("") + "z1,z"
+  first_nine = List.filled_by(9, at => "district {at}").join(", ")
+  with_example(() => {
+    write_survey(plan_rows, site_rows, "", "household,site")
+    expect run_command(inputs).stderr
+      == "survey-weights: {never_drawn}: stratum Z, {first_nine}{ending}\n"
   })
 }

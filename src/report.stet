@@ -5,7 +5,7 @@ import unicode
 import ./errors { Errors }
 import ./fraction { Fraction }
 import ./frame { Frame }
-import ./gaps { strata_with_no_interview }
+import ./gaps { strata_with_no_interview, undrawn_districts, undrawn_strata }
 import ./single_draws { single_draw_districts, single_draw_strata }
 import ./survey { Survey, Warning }
 import ./totals { totals }
@@ -52,6 +52,9 @@ pub fn warnings(survey: Survey, errors: List<Errors>? = none) -> List<Text> {
     strata_with_no_interview(survey.frame, survey.interviews.all),
   )
 
+  undrawn = places(undrawn_strata(survey.frame), undrawn_districts(survey.frame))
+  all += naming("the plan never draws some sites", undrawn)
+
   if errors is some(each_total) { all.append(error_warnings(survey.frame, each_total)) }
   all
 }
@@ -61,9 +64,12 @@ fn error_warnings(frame: Frame, errors: [Errors]) -> List<Text> {
   negative = errors.filter(each => each.margin is none).map(each => each.quantity)
   if not negative.is_empty() { all.push("negative variance: {negative.join(", ")}") }
 
-  places = single_draw_strata(frame).map(name => "stratum {name}")
-    + single_draw_districts(frame).map(name => "district {name}")
-  all + naming("errors may be too high, since some sites are never drawn together", places)
+  apart = places(single_draw_strata(frame), single_draw_districts(frame))
+  all + naming("errors may be too high, since some sites are never drawn together", apart)
+}
+
+fn places(strata: [Text], districts: [Text]) -> List<Text> {
+  strata.map(name => "stratum {name}") + districts.map(name => "district {name}")
 }
 
 // Returns a warning that gives the first few names, or no warning if there are none.

@@ -470,7 +470,10 @@ fn sound_files(edit rng: random.Rng) -> [Text; 4] {
 
 // Leaves out the warnings that those files may have already, since they don't point to a mistake.
 fn warns_of_mistake(survey: Survey) -> Bool {
-  report.warnings(survey).any(warning => not warning.starts_with("strata with no interview"))
+  report.warnings(survey).any(warning => {
+    not warning.starts_with("strata with no interview")
+      and not warning.starts_with("the plan never draws")
+  })
 }
 
 // The plan is left out, since a misspelled stratum makes another plan that may be just as valid.
