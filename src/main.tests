@@ -979,3 +979,18 @@ test "the first ten places that are never drawn are named, strata first" with sc
       == "survey-weights: {never_drawn}: stratum Z, {first_nine}{ending}\n"
   })
 }
+
+const joined = "quotes join several lines into one row"
+
+test "a harmless note doesn't hide later ditto marks" with scenarios {
+  stdout = "total,sampled,weighted\nhouseholds,4,12.80\nsheep,740,2718.00\ngoats,315,897.00\n"
+  with_example(() => {
+    write_sound_survey()
+    write_file(
+      "camps",
+      "household,site,note\nBat,T1,\"two\nlines\"\nBat,T2,\nDorj,T2,\nTuya,C1,\nTuya,T3,\n"
+        + "Saran,O1,\"\nSaran,K2,\"\n",
+    )
+    expect run_command("{inputs} --csv totals") == warned(stdout, "camps:2: {joined}, also at 8")
+  })
+}
