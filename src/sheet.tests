@@ -165,3 +165,29 @@ test "if the other columns are used, two readings have to agree on those too" {
   expect Sheet.parse("a.csv", "site\t,\tgoats\t,\tyaks\nT1\t,\t1\t,\t3", columns).headings
     == ["site", "goats", "yaks"]
 }
+
+type Note = one_line | three_lines | ditto_marks
+
+test "the warning gives the first line of every row that has several" (
+  heading_has_two_lines: Bool,
+  notes: List<Note>,
+) {
+  var text = if heading_has_two_lines { "\nsite,\"a\nnote\"\n" } else { "\nsite,note\n" }
+  var starts: List<Text> = if heading_has_two_lines { ["2"] } else { [] }
+  for note in notes {
+    if note != :one_line { starts.push("{text.count("\n") + 1}") }
+    text += match note {
+      :one_line => "a,\"dry\"\n\n"
+      :three_lines => "a,\"dry\n\nwell\"\n"
+      :ditto_marks => "a,\"\nb,\"\n"
+    }
+  }
+
+  sheet = parse(text.replace("\n", each("\n", "\r\n")))
+  expect sheet.warning == match starts {
+    [] => none
+    [only] => "a.csv:{only}: quotes join several lines into one row"
+    [first, ..] =>
+      "a.csv:{first}: quotes join several lines into one row, also at {starts[1..].join(", ")}"
+  }
+}
