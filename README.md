@@ -115,7 +115,7 @@ A household is counted at its first interview that isn't flagged, and its later 
 You're also warned of:
 - households that have a listed site in an ignored column of the camps, headed or not, which isn't among their camps: `camps need a row each, but other columns have sites: Bat, Tuya`. Such a cell adds no camp, so the weight may be too high.
 - households that have camps but no interview. If one is a misspelling of another, that other has lost a camp, and its weight may be too high.
-- the first row in each file that has a line break inside quotes. That's harmless in a note, but stray quotes, such as ditto marks, hide the rows between them.
+- every row that has a line break inside quotes, by its first line, however many there are: `camps.csv:2: quotes join several lines into one row, also at 8, 15`. That's harmless in a note, but stray quotes, such as ditto marks, hide the rows between them.
 - two households, two listed sites, two districts or two strata whose names differ only in case, such as `Bat` and `bat`. They stay distinct, since codes may differ in that way.
 - strata where the plan can draw a site, but no interview was held: `strata with no interview: Zavkhan`. A repeat or a flagged interview counts as held, and `--drawn` makes no difference.
 - sites that the plan can't draw, since the totals miss everyone who stays there: `the plan never draws some sites: stratum Uvs, district Ider`. It names each stratum that has sites and draws no districts, and then each district of the other strata that has sites and draws none.

@@ -33,16 +33,18 @@ pub fn Sheet.parse(file: Str, text: Str, columns: Columns) -> Sheet {
     fail BadInput { file, line: e.line, problem: "{e.kind.message()}" }
   }
 
-  // Two stray quotes, such as ditto marks, make one cell of the rows between them. That can't be
-  // refused, since a note of several lines looks the same.
-  joined = if header.spans_lines {
-    header.line
-  } else {
-    rows.first_where(row => row.spans_lines)?.line
-  }
-
-  warning = joined.map(line => "{file}:{line}: quotes join several lines into one row")
+  warning = joined_lines_warning(file, header, rows)
   Sheet { file, header_line: header.line, headings, rows, warning }
+}
+
+// Two stray quotes, such as ditto marks, make one cell of the rows between them. That can't be
+// refused, since a note of several lines looks the same. So every such row is named, however many.
+fn joined_lines_warning(file: Str, header: Row, rows: [Row]) -> Text? {
+  var lines = rows.filter(row => row.spans_lines).map(row => "{row.line}")
+  if header.spans_lines { lines.insert(0, "{header.line}") }
+  first = try lines.first()
+  later = if lines.size > 1 { ", also at {lines[1..].join(", ")}" } else { "" }
+  "{file}:{first}: quotes join several lines into one row{later}"
 }
 
 // What one separator makes of a file. The rows stop at the first fault.

@@ -71,12 +71,14 @@ def write(path, header, rows):
         csv.writer(file).writerows([header, *rows])
 
 
-def run(table, *options, exit_code=0):
+def run(table, *options, exit_code=0, warnings=None):
     files = [f"--{each}={each}.csv" for each in ["plan", "sites", "camps", "interviews"]]
     start = time.monotonic()
     command = [os.environ["PROGRAM"], *files, *options, "--csv", table]
-    result = subprocess.run(command, stdout=subprocess.PIPE, text=True)
-    assert result.returncode == exit_code, result.returncode
+    result = subprocess.run(command, capture_output=True, text=True)
+    assert result.returncode == exit_code, (result.returncode, result.stderr[:500])
+    if warnings:
+        assert result.stderr == f"survey-weights: {'; '.join(warnings)}\n", result.stderr[-500:]
     print(table, *options, f"took {time.monotonic() - start:.1f} s")
     return list(csv.DictReader(io.StringIO(result.stdout)))
 
@@ -151,3 +153,17 @@ assert run("weights", *options, "--stratum=7", exit_code=1) == [
     if row["site"].startswith("7-")
     or (row["status"] == "counted" and int(row["household"]) in campers)
 ]
+
+# Now every camp has a note of two lines, and the household's last camp again in another column.
+# The last household has a site there that isn't its own. That gets warnings, and changes no total.
+last = HOUSEHOLDS - 1
+others = [sites[-1] for sites in camps[:last]] + [min(sampled - set(camps[last]))]
+noted = [(h, name(s), "dry\nwell", name(others[h])) for h, c in enumerate(camps) for s in c]
+write("camps.csv", ["household", "site", "note;household;site;season", "site_2"], noted)
+later = ", ".join(str(2 + 2 * row) for row in range(1, len(noted)))
+warnings = [
+    f"camps.csv:2: quotes join several lines into one row, also at {later}",
+    f"camps need a row each, but other columns have sites: {last}",
+    f"{len(strays):,} interviews flagged and given no weight",
+]
+assert run("totals", *options, exit_code=1, warnings=warnings) == [totals[0], totals[5], totals[1]]
