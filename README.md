@@ -148,7 +148,12 @@ Proved of the errors, whose variances are themselves only tested:
 - **Rounding.** Given a total and a variance, each of the five columns is the nearest hundredth to what its rule says, with ties to even. A variance below 0 leaves the other four blank. Otherwise they all have a number, except for `cv_percent` where the total is 0.
 - **Sites that are kept apart.** The places that are found for "errors may be too high" are just those described above. If there are none, any two sites that can be drawn are in some sample together.
 
-Apart from those on the errors, most of these claims are together in [src/survey.stet](src/survey.stet). They rest on two definitions: [src/fieldwork.stet](src/fieldwork.stet) says what a possible sample is, for the flags, and [src/samples.stet](src/samples.stet) has the formula for the chances. That formula counts samples as if sites were drawn in all of a household's districts, drawn or not, which makes the samples equally likely. Real samples may not be, so a chance isn't simply the share of them that reach the household.
+Proved of three warnings, whose order, wording and printing are only tested:
+- **Camps in other columns.** The households that are found are just those with a row in which a cell, other than the household's name, is a listed site that isn't one of their camps.
+- **Strata with no interview.** The strata that are found are just those where the plan can draw a site, and no interview was held at any of their sites.
+- **Sites that are never drawn.** The places that are found are just those described above. Every listed site that's in none of them is in some sample.
+
+Apart from those on the errors and the warnings, most of these claims are together in [src/survey.stet](src/survey.stet). They rest on two definitions: [src/fieldwork.stet](src/fieldwork.stet) says what a possible sample is, for the flags, and [src/samples.stet](src/samples.stet) has the formula for the chances. That formula counts samples as if sites were drawn in all of a household's districts, drawn or not, which makes the samples equally likely. Real samples may not be, so a chance isn't simply the share of them that reach the household.
 
 Only tested:
 - That the formula for the chances agrees with listing every sample, each with its own chance of being drawn.
@@ -159,7 +164,7 @@ Only tested:
 - Reading the options and the files: giving each file its own role, splitting it into rows and cells, tidying the spaces and letters of names before they're compared, and reading the names after `--livestock` and `--stratum`.
 - Which files are accepted or refused, beyond what's said above.
 - That a survey with no strays prints the same with `--drawn` as without it.
-- The reason that's given for a flag, the warnings and the exit codes.
+- The reason that's given for a flag, the other warnings and the exit codes.
 - Lowest terms, rounding other than that of the errors, and printing, including that just the picked rows are printed, and each number goes in its own row and column.
 
 The tests list every sample of small generated countries, and check the chances, the flags and the printed results against that list, also when the interviews break the plan. A script checks a survey of 20,000 households by another method, and then again with `--drawn` and a stray at every camp that wasn't drawn. Another runs `--errors` on two surveys of 12,000 interviews, and checks one kind of livestock pair by pair. Both also check one stratum. By hand, 250,000 households and as many sites took about 4 seconds and 500 MB, without `--errors`.

@@ -48,16 +48,42 @@ pub fn Camps.has(self, household: Str, site: Str) -> Bool {
 // Returns the households that have a listed site in an ignored column, but not among their camps.
 // They're in the order of those rows.
 pub fn Camps.households_with_lost_camps(self, camps: Sheet, frame: Frame) -> List<Text> {
+  claim if succeeds {
+    every name: Text {
+      result.has(name) == any row in camps.rows { @loses_camp(camps, row, frame, name) }
+    }
+  }
+
   household = camps.column("household")
+  var found = Set<Text>()
+  for at, row in camps.rows {
+    invariant every name: Text {
+      found.has(name) == any done in camps.rows[..at] { @loses_camp(camps, done, frame, name) }
+    }
 
-  // A row's own site is among its camps, so only the household's column has to be left out.
-  rows = camps.rows.filter(row => any column, cell in row.cells {
-    column != household
-      and not @has(row.cells[household], cell)
+    // A row's own site is among its camps, so only the household's column has to be left out.
+    owner = row.cells[household]
+    has_lost_camp = any column, cell in row.cells {
+      column != household and not @has(owner, cell) and frame.district_by_site.has(cell)
+    }
+
+    prove every name: Text {
+      @loses_camp(camps, row, frame, name) == (name == owner and has_lost_camp)
+    }
+
+    if has_lost_camp { _ = found.add(owner) }
+  }
+
+  found.keys()
+}
+
+// Whether the row is the household's, and another of its cells is a listed site that isn't a camp.
+pub spec fn Camps.loses_camp(self, camps: Sheet, row: Row, frame: Frame, household: Str) -> Bool {
+  camps.says(row, "household", household) and any column, cell in row.cells {
+    camps.headings.find_where(heading => heading == "household") != column
       and frame.district_by_site.has(cell)
-  })
-
-  Set.of(rows.map(row => row.cells[household])).keys()
+      and not @has(household, cell)
+  }
 }
 
 pub fn Camps.households(self) -> List<Text> { @by_household.keys() }

@@ -145,6 +145,8 @@ pub fn Frame.district_name(self, site: Str) -> Text? {
 
 // Returns the strata's names, in the order of their first rows in the plan.
 pub fn Frame.strata(self) -> List<Text> {
+  claim every _, district in @districts { result.has(district.stratum.name) }
+
   Set.of(@districts.values().map(district => district.stratum.name)).keys()
 }
 

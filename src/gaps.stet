@@ -1,11 +1,35 @@
 // Places that a survey misses altogether, so that its totals leave out everyone who stays there.
+import ./fieldwork { Sample, sample_around_follows }
+import ./flags { has_room }
 import ./frame { District, Frame }
 import ./interviews { Interview }
+import ./places { Place, chosen_in }
 
 // Returns the strata where the plan can draw a site, but no interview was held.
 pub fn strata_with_no_interview(frame: Frame, interviews: [Interview]) -> List<Text> {
+  claim every name: Text {
+    result.has(name)
+      == (any _, district in frame.districts {
+        district.stratum.name == name
+          and district.stratum.districts.drawn > 0
+          and district.sites.drawn > 0
+      }
+        and every interview in interviews {
+          frame.district_of(interview.site)?.stratum.name != name
+        })
+  }
+
   visited =
     Set.of(interviews.filter_map(interview => frame.district_of(interview.site)?.stratum.name))
+  prove every interview in interviews {
+    if frame.district_of(interview.site) is some(district) { visited.has(district.stratum.name) }
+  }
+
+  prove every name: Text {
+    visited.has(name)
+      == any interview in interviews { frame.district_of(interview.site)?.stratum.name == name }
+  }
+
   strata_having(
     frame,
     district => district.stratum.districts.drawn > 0 and district.sites.drawn > 0,
@@ -14,6 +38,14 @@ pub fn strata_with_no_interview(frame: Frame, interviews: [Interview]) -> List<T
 
 // Returns the strata that have sites and draw no districts.
 pub fn undrawn_strata(frame: Frame) -> List<Text> {
+  claim every name: Text {
+    result.has(name) == any _, district in frame.districts {
+      district.stratum.name == name
+        and district.stratum.districts.drawn == 0
+        and district.sites.size > 0
+    }
+  }
+
   strata_having(
     frame,
     district => district.sites.size > 0 and district.stratum.districts.drawn == 0,
@@ -22,6 +54,14 @@ pub fn undrawn_strata(frame: Frame) -> List<Text> {
 
 // Returns the districts of the other strata that have sites and draw none.
 pub fn undrawn_districts(frame: Frame) -> List<Text> {
+  claim every name: Text {
+    result.has(name)
+      == (frame.districts.get(name) is some(district)
+        and district.stratum.districts.drawn > 0
+        and district.sites.size > 0
+        and district.sites.drawn == 0)
+  }
+
   frame.districts.values()
     .filter(district => {
       district.stratum.districts.drawn > 0 and district.sites.size > 0 and district.sites.drawn == 0
@@ -31,11 +71,54 @@ pub fn undrawn_districts(frame: Frame) -> List<Text> {
 
 // Returns the strata that have such a district, in the plan's order.
 fn strata_having(frame: Frame, is_wanted: pure fn(District) -> Bool) -> List<Text> {
+  claim every name: Text {
+    result.has(name) == any _, district in frame.districts {
+      district.stratum.name == name and is_wanted(district)
+    }
+  }
+
   found = Set.of(
     frame.districts.values()
       .filter(district => is_wanted(district))
       .map(district => district.stratum.name)
   )
 
+  prove every _, district in frame.districts {
+    if is_wanted(district) { found.has(district.stratum.name) }
+  }
+
+  prove every name in found {
+    any _, district in frame.districts { district.stratum.name == name and is_wanted(district) }
+  }
+
   frame.strata().filter(stratum => found.has(stratum))
+}
+
+// The warning misses no site: unless its stratum or its district is named, some sample has it.
+pub proof fn no_site_is_out_of_reach_unnoticed(frame: Frame, site: Text) {
+  require frame.district_by_site.has(site)
+
+  spec home = frame.districts[frame.district_by_site[site]]
+  claim if not undrawn_strata(frame).has(home.stratum.name)
+      and not undrawn_districts(frame).has(home.name) {
+    any sample: Sample { sample.follows(frame) and sample.sites.has(site) }
+  } by {
+    prove home.stratum.districts.drawn > 0 and home.sites.drawn > 0
+    prove every _, district in frame.districts {
+      has_room(frame, district, [home.name], [site])
+    } by {
+      one_chosen(frame.site_places(), district.name, site)
+      one_chosen(frame.district_places(), district.stratum.name, home.name)
+    }
+
+    sample_around_follows(frame, [home.name], [site])
+  }
+}
+
+proof fn one_chosen(places: [Place], area: Text, name: Text) {
+  require places.all_distinct(place => place.name)
+  claim chosen_in(places, area, [name]) == if places.has(Place { name, area }) { 1 } else { 0 }
+  decreases places.size
+
+  if places.size > 0 { one_chosen(places[..places.size - 1], area, name) }
 }
