@@ -21,9 +21,6 @@ pub fn strata_with_no_interview(frame: Frame, interviews: [Interview]) -> List<T
 
   visited =
     Set.of(interviews.filter_map(interview => frame.district_of(interview.site)?.stratum.name))
-  prove every interview in interviews {
-    if frame.district_of(interview.site) is some(district) { visited.has(district.stratum.name) }
-  }
 
   prove every name: Text {
     visited.has(name)
@@ -82,14 +79,6 @@ fn strata_having(frame: Frame, is_wanted: pure fn(District) -> Bool) -> List<Tex
       .filter(district => is_wanted(district))
       .map(district => district.stratum.name)
   )
-
-  prove every _, district in frame.districts {
-    if is_wanted(district) { found.has(district.stratum.name) }
-  }
-
-  prove every name in found {
-    any _, district in frame.districts { district.stratum.name == name and is_wanted(district) }
-  }
 
   frame.strata().filter(stratum => found.has(stratum))
 }

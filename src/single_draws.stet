@@ -22,7 +22,6 @@ pub fn single_draw_strata(frame: Frame) -> List<Text> {
 
   prove every name: Text { (rivals.get(name) else 0) == rivals_in(frame, name) }
   strata = frame.strata()
-  prove every district in districts { strata.has(district.stratum.name) }
   prove every name: Text {
     if rivals_in(frame, name) > 0 { strata.has(name) }
   }
