@@ -30,11 +30,11 @@
 - A plan that draws more districts or sites than there are is refused. It may draw none, and a district with no sites still takes part in its stratum's draw.
 - A site that's listed twice, or whose district isn't in the plan, is refused. A camp that's listed twice for a household counts once.
 - An interview that's impossible by itself doesn't count toward too many sites or districts.
-- Fewer sites or districts with interviews than the plan draws is not a fault, since a site may be empty. Weights aren't adjusted for households that didn't answer.
+- Fewer sites or districts with interviews than the plan draws is not a fault, since a site may be empty. Only a stratum with none at all gets a warning, and an interview at an unlisted site is held in no stratum. Weights aren't adjusted for households that didn't answer.
 - A household that has camps but no interview adds nothing to the results. The warning names the first ten.
 - The warning about case gives ten names in all, each with all of its spellings: households first, then sites, districts and strata.
 - Decimals are rounded once from the exact value, with ties to even: chances to 10 places, weights to 6, and totals and the five columns of `--errors` to 2. The first total is always the number of households.
 - The warning about a negative variance names every such total, and not just ten.
-- The warning that errors may be too high gives ten places in all, each as `stratum X` or `district Y`, since the two may share a name. A stratum's place in the plan's order is that of its first row.
+- The warning that errors may be too high, like the one about sites that are never drawn, gives ten places in all, each as `stratum X` or `district Y`, since the two may share a name. A stratum's place in the plan's order is that of its first row.
 - CSV output has names as they were given, in Unicode's composed form (NFC), with no escaping of spreadsheet formulas, so that it can be joined with the input.
 - The plain table pads every row to its longest cell, so one very long fraction can make it far larger than the CSV.

@@ -120,9 +120,11 @@ You're also warned of:
 - strata where the plan can draw a site, but no interview was held: `strata with no interview: Zavkhan`. A repeat or a flagged interview counts as held, and `--drawn` makes no difference.
 - sites that the plan can't draw, since the totals miss everyone who stays there: `the plan never draws some sites: stratum Uvs, district Ider`. It names each stratum that has sites and draws no districts, and then each district of the other strata that has sites and draws none.
 
-The warnings above give ten names at most, and those of places come in the plan's order. None of them changes a status, a chance, a weight or a total.
+The warnings above give ten names at most, and those of places come in the plan's order. Each gives exit code 1, and none changes a status, a chance, a weight or a total.
 
 **Other misspellings can go unnoticed.** A household that's listed and interviewed as both `Bat` and `Batt` counts twice, and a stratum that's spelled in two ways is two strata, with other chances.
+
+**Other missing rows can still go unnoticed,** since the files have no counts to check against. Without the last of Saran's camps, Saran weighs 6 in place of 9/4. A site or a district that's left out changes the chances around it, and a household that's in neither the camps nor the interviews lowers the totals.
 
 | Exit code | Meaning |
 |-|-|
@@ -161,12 +163,12 @@ Only tested:
 - The joint chances and the variances, including a stratum's. Averaged over every sample, a variance is the true one, or at least that if errors may be too high.
 - That the errors, which usually come from two very close bounds on the variance, are those of its exact value.
 - That `--errors` changes no chance, weight, flag or total.
-- Reading the options and the files: giving each file its own role, splitting it into rows and cells, tidying the spaces and letters of names before they're compared, and reading the names after `--livestock` and `--stratum`.
+- Reading the options and the files: giving each file its own role, choosing its separator, splitting it into rows and cells, tidying the spaces and letters of names before they're compared, and reading the names after `--livestock` and `--stratum`.
 - Which files are accepted or refused, beyond what's said above.
 - That a survey with no strays prints the same with `--drawn` as without it.
 - The reason that's given for a flag, the other warnings and the exit codes.
 - Lowest terms, rounding other than that of the errors, and printing, including that just the picked rows are printed, and each number goes in its own row and column.
 
-The tests list every sample of small generated countries, and check the chances, the flags and the printed results against that list, also when the interviews break the plan. A script checks a survey of 20,000 households by another method, and then again with `--drawn` and a stray at every camp that wasn't drawn. Another runs `--errors` on two surveys of 12,000 interviews, and checks one kind of livestock pair by pair. Both also check one stratum. By hand, 250,000 households and as many sites took about 4 seconds and 500 MB, without `--errors`.
+The tests list every sample of small generated countries, and check the chances, the flags and the printed results against that list, also when the interviews break the plan. A script checks a survey of 20,000 households by another method, and then again with `--drawn` and a stray at every camp that wasn't drawn, and with a note of two lines on every camp. Another runs `--errors` on two surveys of 12,000 interviews, and checks one kind of livestock pair by pair. Both also check one stratum. By hand, 250,000 households and as many sites took about 4 seconds and 500 MB, without `--errors`.
 
 The proofs are about runs that finish, and don't rule out a crash. These are checked as the program runs: reducing a fraction leaves no remainder, no denominator is 0, no joint chance that a variance needs is 0, and a household, or a pair of them, never uses more sites or districts than there are. A bug in one of those would stop the program.
