@@ -994,3 +994,160 @@ test "a harmless note doesn't hide later ditto marks" with scenarios {
     expect run_command("{inputs} --csv totals") == warned(stdout, "camps:2: {joined}, also at 8")
   })
 }
+
+test "too many sites or districts flag every interview there" with scenarios {
+  stdout = """
+    {weights_header}
+    Tuya,T3,flagged,,,,,3 sites in Tariat have interviews but the plan draws 2
+    Bat,T1,flagged,,,,,3 sites in Tariat have interviews but the plan draws 2
+    Bat,T2,flagged,,,,,3 sites in Tariat have interviews but the plan draws 2
+    Dorj,T2,flagged,,,,,3 sites in Tariat have interviews but the plan draws 2
+    Tuya,C1,counted,1/2,2,0.5000000000,2.000000,
+    Saran,O1,flagged,,,,,2 districts in Zavkhan have interviews but the plan draws 1
+    Oyun,I1,flagged,,,,,2 districts in Zavkhan have interviews but the plan draws 1
+
+    """
+  with_example(() => {
+    write_file("camps", sound_camps + "Oyun,I1\n")
+    write_file(
+      "interviews",
+      "household,site,sheep\nTuya,T3,140\nBat,T1,210\nBat,T2,210\nDorj,T2,80\nTuya,C1,150\n"
+        + "Saran,O1,300\nOyun,I1,60\n",
+    )
+    expect run_command("{inputs} --csv weights")
+      == warned(stdout, "6 interviews flagged and given no weight")
+  })
+}
+
+test "each warning about an interview has a note, and they're summed up as they first occur"
+    with scenarios {
+  stdout = """
+    {weights_header}
+    Bat,T1,counted,5/9,9/5,0.5555555556,1.800000,
+    Bat,T2,repeat,,,,,counted on line 2 with different livestock
+    Dorj,T2,counted,1/3,3,0.3333333333,3.000000,unlisted camps add no chance: X9; X8
+    Tuya,C1,counted,1/2,2,0.5000000000,2.000000,
+    Saran,O1,counted,4/9,9/4,0.4444444444,2.250000,
+    Oyun,I1,flagged,,,,,the plan draws no sites in Ider
+    Zul,S1,flagged,,,,,the plan draws no districts in Uvs
+
+    """
+  warning = "1 interview repeated with different livestock; "
+    + "1 interview with a camp that isn't on the list of sites; "
+    + "2 interviews flagged and given no weight; {never_drawn}: stratum Uvs, district Ider"
+  with_example(() => {
+    write_file("plan", concat([plan.replace("Ider,1", "Ider,0"), "Uvs,0,Sagil,1\n"]))
+    write_file("sites", concat([sites, "S1,Sagil\n"]))
+    write_file("camps", sound_camps + "Dorj,X9\nDorj,X8\nOyun,I1\nZul,S1\n")
+    write_file(
+      "interviews",
+      "household,site,sheep\nBat,T1,210\nBat,T2,200\nDorj,T2,80\nTuya,C1,150\nSaran,O1,300\n"
+        + "Oyun,I1,60\nZul,S1,5\n",
+    )
+    expect run_command("{inputs} --csv weights") == warned(stdout, warning)
+  })
+}
+
+test "a survey that gets every warning has them in order" with scenarios {
+  stdout = "{errors_header}\nhouseholds,3,4.58,-0.36,,,,\nyaks,9,12.92,-0.00,,,,\n"
+  warnings: List<Text> = [
+    "camps:2: {joined}",
+    "{row_each}: Dorj",
+    "1 interview flagged and given no weight",
+    "1 interview with a camp that isn't on the list of sites",
+    "1 interview repeated with different livestock",
+    "1 household with camps but no interview: Saran",
+    "names differ only in case: sites O1 and o1",
+    "{no_interview}: Zavkhan",
+    "{never_drawn}: stratum Uvs",
+    "negative variance: households, yaks",
+    "{too_high}: district Otgon",
+  ]
+  with_example(() => {
+    write_survey(
+      "Arkhangai,1,Tariat,2 Zavkhan,1,Otgon,1 Uvs,0,Sagil,1",
+      "T1,Tariat T2,Tariat T3,Tariat T4,Tariat T5,Tariat T6,Tariat O1,Otgon o1,Otgon S1,Sagil",
+      "",
+      "household,site,yaks Bold,T1,2 Bat,T1,1 Dorj,T2,3 Tuya,T1,5 Bat,T1,4",
+    )
+    write_file(
+      "camps",
+      "household,site,note\nBat,T1,\"by the\nwell\"\nBat,T3,\nDorj,T2,T6\nDorj,T4,\n"
+        + "Tuya,T1,\nTuya,T5,\nTuya,T6,\nTuya,X9,\nSaran,O1,\n",
+    )
+    expect run_command("{inputs} --errors --csv totals") == warned(stdout, warnings.join("; "))
+  })
+}
+
+test "households with no interview add nothing to the totals" with scenarios {
+  stdout = "total,sampled,weighted\nhouseholds,4,9.05\nsheep,740,1593.00\n"
+  warning =
+    "11 households with camps but no interview: H1, H2, H3, H4, H5, H6, H7, H8, H9, H10, ..."
+  with_example(() => {
+    write_sound_survey()
+    write_file("camps", sound_camps + List.filled_by(11, at => "H{at + 1},T1\n").join(""))
+    expect run_command("{inputs} --livestock sheep --csv totals") == warned(stdout, warning)
+  })
+}
+
+test "a stratum's errors include a household that was met elsewhere, and need no livestock"
+    with scenarios {
+  stdout = "{errors_header}\nhouseholds,2,4.25,3.15,1.77,41.73,2.00,7.73\n"
+  warning = "{too_high}: stratum Zavkhan, "
+    + "district Chuluut, district Khangai, district Otgon, district Ider"
+  with_example(() => {
+    write_file("camps", sound_camps + "Dorj,I2\n")
+    write_file("interviews", "household,site\nBat,T1\nBat,T2\nDorj,T2\nTuya,C1\nSaran,O1\n")
+    expect run_command("{inputs} --stratum Zavkhan --errors --csv totals")
+      == warned(stdout, warning)
+  })
+}
+
+test "the drawn sites may have blank rows, and a name with a comma but no quotes" with scenarios {
+  quoted = `"Otgon, north"`
+  with_example(() => {
+    write_file("sites", sites.replace("O1", quoted))
+    write_file("camps", sound_camps.replace("O1", quoted))
+    write_file("interviews", sound_interviews.replace("O1", quoted))
+    write_file("drawn", "\nSite\nT1\nT2\n\nC1\nOtgon, north\n")
+    expect run_command("{inputs} --drawn drawn --csv totals")
+      == CommandResult { stdout: sound_totals }
+  })
+}
+
+test "a fault in the plan is reported before one in the interviews or in --stratum" with scenarios {
+  with_example(() => {
+    write_file("plan", plan.replace("Khangai,1", "Khangai,3"))
+    write_file("interviews", "household,site,sheep\nBat,T1,210\nBat,T2,210\nDorj,T2,\n")
+    expect run_command("{inputs} --stratum Khovd")
+      == refusal("plan:4: can't draw 3 sites from the 2 listed in Khangai")
+  })
+}
+
+test "a file that can't be split is reported before a column that an earlier one lacks"
+    with scenarios {
+  with_example(() => {
+    write_file("plan", plan.replace("stratum", "province"))
+    expect run_command(inputs) == refusal("plan:1: there's no column called stratum")
+    write_file("camps", "household,site\nBat,\"T1\n")
+    expect run_command(inputs) == refusal("camps:2: a quote isn't closed")
+  })
+}
+
+test "a wrong cell is reported before a column that a later file lacks" with scenarios {
+  with_example(() => {
+    write_file("camps", "family,camp\nBat,T1\n")
+    expect run_command(inputs) == refusal("camps:1: there's no column called household")
+    write_file("sites", sites.replace("T2,", ","))
+    expect run_command(inputs) == refusal("sites:3: site is blank")
+  })
+}
+
+test "a short row is reported on its own line, though commas find the headings too" with scenarios {
+  noted = with_column(sound_camps, ";", "key (year, household, site, season)", "x")
+  with_example(() => {
+    write_file("camps", noted.replace("T3;x", "T3"))
+    expect run_command("{inputs} --csv totals")
+      == refusal("camps:6: a row has a different number of cells than the header")
+  })
+}
