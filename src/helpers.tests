@@ -3,20 +3,35 @@ import ./camps { Camps }
 import ./frame { Frame }
 import ./interviews { Interviews }
 import ./sheet { Columns, Sheet }
+import ./survey { Sheets }
 
 pub fn sheet_of(file: Str, header: Str, rows: Str) -> Sheet {
   columns = Columns { needed: header.split(',').map(heading => "{heading}") }
   Sheet.parse(file, "{header}\n{rows.replace(" ", "\n")}", columns)
 }
 
-pub fn frame_of(plan: Str, sites: Str) -> Frame {
-  Frame.read(
-    sheet_of("plan", "stratum,districts_drawn,district,sites_drawn", plan),
-    sheet_of("sites", "site,district", sites),
-  )
+fn plan_sheet(rows: Str) -> Sheet {
+  sheet_of("plan", "stratum,districts_drawn,district,sites_drawn", rows)
 }
 
-pub fn camps_of(rows: Str) -> Camps { Camps.read(sheet_of("camps", "household,site", rows)) }
+fn sites_sheet(rows: Str) -> Sheet { sheet_of("sites", "site,district", rows) }
+
+fn camps_sheet(rows: Str) -> Sheet { sheet_of("camps", "household,site", rows) }
+
+// `files` has the rows of the plan, the sites, the camps and the interviews.
+pub fn sheets_of(files: [Text; 4], livestock: Str = "sheep") -> Sheets {
+  [plan, sites, camps, interviews] = files
+  Sheets {
+    plan: plan_sheet(plan),
+    sites: sites_sheet(sites),
+    camps: camps_sheet(camps),
+    interviews: sheet_of("interviews", "household,site,{livestock}", interviews),
+  }
+}
+
+pub fn frame_of(plan: Str, sites: Str) -> Frame { Frame.read(plan_sheet(plan), sites_sheet(sites)) }
+
+pub fn camps_of(rows: Str) -> Camps { Camps.read(camps_sheet(rows)) }
 
 pub fn interviews_of(header: Str, rows: Str) -> Interviews {
   Interviews.read(sheet_of("interviews", header, rows))

@@ -5,7 +5,7 @@ import ./errors { errors_of }
 import ./kinds { BadKind, Kinds }
 import ./report
 import ./sheet { BadInput, Columns, Sheet }
-import ./survey { BadStratum, Survey }
+import ./survey { BadStratum, Sheets, Survey }
 
 // Computes each household's exact chance of being surveyed, its weight, and weighted livestock
 // totals, from CSV files.
@@ -37,18 +37,19 @@ fn read_sheet(file: cli.File, needed: [Text], uses_others: Bool = false) -> Shee
 
 fn read_survey(options: Options) -> Survey {
   livestock = options.livestock.map(list => Kinds.parse(list))
-  var survey = Survey.read(
-    read_sheet(options.plan, ["stratum", "districts_drawn", "district", "sites_drawn"]),
-    read_sheet(options.sites, ["site", "district"]),
-    read_sheet(options.camps, ["household", "site"]),
-    read_sheet(
+  sheets = Sheets {
+    plan: read_sheet(options.plan, ["stratum", "districts_drawn", "district", "sites_drawn"]),
+    sites: read_sheet(options.sites, ["site", "district"]),
+    camps: read_sheet(options.camps, ["household", "site"]),
+    interviews: read_sheet(
       options.interviews,
       ["household", "site"] + (livestock?.names else []),
       uses_others: livestock is none,
     ),
-    livestock,
-    options.drawn.map(file => read_sheet(file, ["site"])),
-  )
+    drawn: options.drawn.map(file => read_sheet(file, ["site"])),
+  }
+
+  var survey = Survey.read(sheets, livestock)
   if options.stratum is some(name) { survey.choose_stratum(name) }
   survey
 }

@@ -68,31 +68,27 @@ pub type Survey {
     }
   }
 
-pub fn Survey.read(
-  plan: Sheet,
-  sites: Sheet,
-  camps_sheet: Sheet,
-  interviews_sheet: Sheet,
-  livestock: Kinds? = none,
-  drawn_sheet: Sheet? = none,
-) -> Survey {
+// The input files, each in its own role.
+pub data Sheets { plan: Sheet, sites: Sheet, camps: Sheet, interviews: Sheet, drawn: Sheet? = none }
+
+pub fn Survey.read(sheets: Sheets, livestock: Kinds? = none) -> Survey {
   // The rules above are about what's in these files.
   claim if succeeds {
-    result.frame.matches(plan, sites)
-      and result.camps.matches(camps_sheet)
-      and result.interviews.matches(interviews_sheet, livestock)
+    result.frame.matches(sheets.plan, sheets.sites)
+      and result.camps.matches(sheets.camps)
+      and result.interviews.matches(sheets.interviews, livestock)
       and match result.drawn {
-        none => drawn_sheet is none
-        some(drawn) => drawn_sheet is some(sheet) and drawn.matches(sheet)
+        none => sheets.drawn is none
+        some(drawn) => sheets.drawn is some(sheet) and drawn.matches(sheet)
       }
   }
 
   claim if succeeds { result.stratum is none }
 
-  frame = Frame.read(plan, sites)
-  camps = Camps.read(camps_sheet)
-  interviews = Interviews.read(interviews_sheet, livestock)
-  drawn = drawn_sheet.map(sheet => Drawn.read(sheet, frame))
+  frame = Frame.read(sheets.plan, sheets.sites)
+  camps = Camps.read(sheets.camps)
+  interviews = Interviews.read(sheets.interviews, livestock)
+  drawn = sheets.drawn.map(sheet => Drawn.read(sheet, frame))
   flags = match drawn {
     none => flag_interviews(frame, camps, interviews.all)
     some(known) => interviews.all.map(interview => flag_given_drawn(frame, camps, known, interview))
@@ -116,13 +112,13 @@ pub fn Survey.read(
   }
 
   file_warnings = [
-    plan.warning,
-    sites.warning,
-    camps_sheet.warning,
-    interviews_sheet.warning,
-    drawn_sheet?.warning,
+    sheets.plan.warning,
+    sheets.sites.warning,
+    sheets.camps.warning,
+    sheets.interviews.warning,
+    sheets.drawn?.warning,
   ].filter_map(warning => warning)
-  households_with_lost_camps = camps.households_with_lost_camps(camps_sheet, frame)
+  households_with_lost_camps = camps.households_with_lost_camps(sheets.camps, frame)
   Survey { frame, camps, interviews, drawn, outcomes, file_warnings, households_with_lost_camps }
 }
 

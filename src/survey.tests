@@ -4,7 +4,7 @@ import random
 import ./drawn { Drawn }
 import ./errors { errors_of }
 import ./fraction { Fraction }
-import ./helpers { sheet_of }
+import ./helpers { sheet_of, sheets_of }
 import ./joint { Spread, joint_chance }
 import ./report
 import ./totals { totals }
@@ -141,16 +141,7 @@ fn Country.files(self, visits: [Visit]) -> [Text; 4] {
   [plan, sites, camps, interviews.join(" ")]
 }
 
-fn survey_of(files: [Text; 4], drawn: Sheet? = none) -> Survey {
-  [plan, sites, camps, interviews] = files
-  Survey.read(
-    sheet_of("plan", "stratum,districts_drawn,district,sites_drawn", plan),
-    sheet_of("sites", "site,district", sites),
-    sheet_of("camps", "household,site", camps),
-    sheet_of("interviews", "household,site,sheep", interviews),
-    drawn_sheet: drawn,
-  )
-}
+fn survey_of(files: [Text; 4]) -> Survey { Survey.read(sheets_of(files)) }
 
 fn Country.survey(self, visits: [Visit]) -> Survey { survey_of(@files(visits)) }
 
@@ -582,7 +573,7 @@ test "a set of sites is accepted as drawn just if it's one of the samples" (seed
 }
 
 fn Country.survey_given(self, sample: Sample, visits: [Visit]) -> Survey {
-  survey_of(@files(visits), drawn_sheet(sample.sites))
+  Survey.read(Sheets { ..sheets_of(@files(visits)), drawn: drawn_sheet(sample.sites) })
 }
 
 test "given the drawn sites, the totals are those of the same survey without its strays" (
@@ -913,15 +904,10 @@ test "a camp in another column gets a warning just if it's lost, and changes no 
   var order = List.filled_by(5, at => at)
   rng.shuffle(edit order)
   lines = rows.map(row => order.map(column => row[column]).join(","))
-  survey = Survey.read(
-    sheet_of("plan", "stratum,districts_drawn,district,sites_drawn", plan),
-    sheet_of("sites", "site,district", sites),
-    sheet_of("camps", lines[0], lines[1..].join(" ")),
-    sheet_of("interviews", "household,site,sheep", interviews),
-  )
-
   two_columns = rows[1..].map(row => row[..2].join(",")).join(" ")
-  plain = survey_of([plan, sites, two_columns, interviews])
+  narrow = sheets_of([plan, sites, two_columns, interviews])
+  wide = Sheets { ..narrow, camps: sheet_of("camps", lines[0], lines[1..].join(" ")) }
+  (survey, plain) = (Survey.read(wide), Survey.read(narrow))
   expect report.tables(survey, errors_of(survey)) == report.tables(plain, errors_of(plain))
 
   var warnings = report.warnings(plain)

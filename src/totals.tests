@@ -1,13 +1,9 @@
-import ./helpers { sheet_of }
+import ./helpers { sheets_of }
 
 // Bat's weight is 6/5, and Dorj's is 2.
 fn totals_of(rows: Str) -> List<Text> {
-  survey = Survey.read(
-    sheet_of("plan", "stratum,districts_drawn,district,sites_drawn", "N,1,A,2"),
-    sheet_of("sites", "site,district", "a1,A a2,A a3,A a4,A"),
-    sheet_of("camps", "household,site", "bat,a1 bat,a2 dorj,a2"),
-    sheet_of("interviews", "household,site,sheep,yaks", rows),
-  )
+  files: [Text; 4] = ["N,1,A,2", "a1,A a2,A a3,A a4,A", "bat,a1 bat,a2 dorj,a2", rows]
+  survey = Survey.read(sheets_of(files, "sheep,yaks"))
   totals(survey)
     .map(total => "{total.quantity} {total.sampled} {total.estimate.reduced().exact_text()}")
 }
