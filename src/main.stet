@@ -6,6 +6,7 @@ import ./kinds { BadKind, Kinds }
 import ./report
 import ./sheet { BadInput, Columns, Sheet }
 import ./survey { BadStratum, Sheets, Survey }
+import ./warnings
 
 // Computes each household's exact chance of being surveyed, its weight, and weighted livestock
 // totals, from CSV files.
@@ -35,7 +36,9 @@ fn read_sheet(file: cli.File, needed: [Text], uses_others: Bool = false) -> Shee
   Sheet.parse(file.text(), io.read_text(file.path()), Columns { needed, uses_others })
 }
 
-fn read_survey(options: Options) -> Survey {
+// Also returns the warnings about the files, so that their sheets, which are large, needn't be
+// kept.
+fn read_survey(options: Options) -> (Survey, List<Text>) {
   livestock = options.livestock.map(list => Kinds.parse(list))
   sheets = Sheets {
     plan: read_sheet(options.plan, ["stratum", "districts_drawn", "district", "sites_drawn"]),
@@ -51,7 +54,8 @@ fn read_survey(options: Options) -> Survey {
 
   var survey = Survey.read(sheets, livestock)
   if options.stratum is some(name) { survey.choose_stratum(name) }
-  survey
+  file_warnings = warnings.about_files(sheets, survey)
+  (survey, file_warnings)
 }
 
 fn complain(exit_code: u8, message: Str) -> u8 {
@@ -63,7 +67,7 @@ fn main() -> u8 {
     return cli.report(e)
   }
 
-  survey = read_survey(options) catch e {
+  (survey, file_warnings) = read_survey(options) catch e {
     return match e {
       BadKind(kind) => complain(bad_input, "--livestock: {kind.problem}")
       BadStratum(stratum) => complain(bad_input, "--stratum: {stratum.problem}")
@@ -83,6 +87,6 @@ fn main() -> u8 {
     return complain(output_lost, "the output is incomplete: {e}")
   }
 
-  warnings = report.warnings(survey, errors)
-  if warnings.is_empty() { 0 } else { complain(needs_a_look, warnings.join("; ")) }
+  all = file_warnings + warnings.about_results(survey, errors)
+  if all.is_empty() { 0 } else { complain(needs_a_look, all.join("; ")) }
 }

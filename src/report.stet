@@ -4,17 +4,14 @@ import csv
 import unicode
 import ./errors { Errors }
 import ./fraction { Fraction }
-import ./frame { Frame }
-import ./gaps { strata_with_no_interview, undrawn_districts, undrawn_strata }
-import ./single_draws { single_draw_districts, single_draw_strata }
-import ./survey { Survey, Warning }
+import ./survey { Survey }
 import ./totals { totals }
+import ./warnings { interview_warning }
 
 const chance_places = 10
 const weight_places = 6
 const total_places = 2
 const error_headings: List<Text> = ["variance", "standard_error", "cv_percent", "low_95", "high_95"]
-const max_names_in_warning = 10
 
 // A table's headings, and then its rows.
 type Rows = List<List<Text>>
@@ -32,61 +29,6 @@ pub fn weights_csv(survey: Survey) -> Text { to_csv(weight_rows(survey)) }
 
 pub fn totals_csv(survey: Survey, errors: List<Errors>? = none) -> Text {
   to_csv(total_rows(survey, errors))
-}
-
-pub fn warnings(survey: Survey, errors: List<Errors>? = none) -> List<Text> {
-  var all = survey.file_warnings
-    + naming(
-      "camps need a row each, but other columns have sites",
-      survey.households_with_lost_camps,
-    )
-    + interview_warnings(survey)
-  households = survey.uninterviewed()
-  count = households.size.with_noun("household", "households")
-  all += naming("{count} with camps but no interview", households)
-
-  clashes = survey.case_clashes().map(clash => "{clash.kind} {clash.spellings.join(" and ")}")
-  all += naming("names differ only in case", clashes)
-  all += naming(
-    "strata with no interview",
-    strata_with_no_interview(survey.frame, survey.interviews.all),
-  )
-
-  undrawn = places(undrawn_strata(survey.frame), undrawn_districts(survey.frame))
-  all += naming("the plan never draws some sites", undrawn)
-
-  if errors is some(each_total) { all.append(error_warnings(survey.frame, each_total)) }
-  all
-}
-
-fn error_warnings(frame: Frame, errors: [Errors]) -> List<Text> {
-  var all = List<Text>()
-  negative = errors.filter(each => each.margin is none).map(each => each.quantity)
-  if not negative.is_empty() { all.push("negative variance: {negative.join(", ")}") }
-
-  apart = places(single_draw_strata(frame), single_draw_districts(frame))
-  all + naming("errors may be too high, since some sites are never drawn together", apart)
-}
-
-fn places(strata: [Text], districts: [Text]) -> List<Text> {
-  strata.map(name => "stratum {name}") + districts.map(name => "district {name}")
-}
-
-// Returns a warning that gives the first few names, or no warning if there are none.
-fn naming(problem: Str, names: [Text]) -> List<Text> {
-  if names.is_empty() { return [] }
-  more = if names.size > max_names_in_warning { ", ..." } else { "" }
-  ["{problem}: {names.first_items(max_names_in_warning).join(", ")}{more}"]
-}
-
-// Returns a line for each kind of warning that any interview has.
-fn interview_warnings(survey: Survey) -> List<Text> {
-  var counts = Map<Warning, Int>()
-  for at in 0..survey.outcomes.size {
-    if survey.warning(at) is some(warning) { counts.increment(warning) }
-  }
-
-  counts.map((warning, count) => "{count.with_noun("interview", "interviews")} {warning.summary}")
 }
 
 fn to_csv(rows: Rows) -> Text {
@@ -128,7 +70,7 @@ fn note(survey: Survey, at: Size) -> Text {
     }
     :repeat(first) => {
       counted = "counted on line {survey.interviews.all[first].line}"
-      if survey.warning(at) == :herds_differ {
+      if interview_warning(survey, at) == :herds_differ {
         "{counted} with different livestock"
       } else {
         counted

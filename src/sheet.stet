@@ -14,11 +14,12 @@ pub data Row { line: Size, cells: List<Text>, spans_lines: Bool = false }
 // Every row has a cell for each heading. Headings are in lower case, and nothing has spaces
 // around it. All text is in Unicode's composed form, so that names can be compared with `==`.
 pub type Sheet {
-  file: Text,
+  pub readonly file: Text,
   pub readonly header_line: Size,
   pub readonly headings: List<Text>,
   pub readonly rows: List<Row>,
-  pub readonly warning: Text?,
+  // The first line of each row, the header included, that has a line break inside quotes.
+  pub readonly joined_row_lines: List<Size>,
 }
 
 pub fn Sheet.parse(file: Str, text: Str, columns: Columns) -> Sheet {
@@ -33,18 +34,9 @@ pub fn Sheet.parse(file: Str, text: Str, columns: Columns) -> Sheet {
     fail BadInput { file, line: e.line, problem: "{e.kind.message()}" }
   }
 
-  warning = joined_lines_warning(file, header, rows)
-  Sheet { file, header_line: header.line, headings, rows, warning }
-}
-
-// Two stray quotes, such as ditto marks, make one cell of the rows between them. That can't be
-// refused, since a note of several lines looks the same. So every such row is named, however many.
-fn joined_lines_warning(file: Str, header: Row, rows: [Row]) -> Text? {
-  var lines = rows.filter(row => row.spans_lines).map(row => "{row.line}")
-  if header.spans_lines { lines.insert(0, "{header.line}") }
-  first = try lines.first()
-  later = if lines.size > 1 { ", also at {lines[1..].join(", ")}" } else { "" }
-  "{file}:{first}: quotes join several lines into one row{later}"
+  var joined_row_lines = rows.filter_map(row => if row.spans_lines { row.line } else { none })
+  if header.spans_lines { joined_row_lines.insert(0, header.line) }
+  Sheet { file, header_line: header.line, headings, rows, joined_row_lines }
 }
 
 // What one separator makes of a file. The rows stop at the first fault.

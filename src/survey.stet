@@ -1,5 +1,4 @@
 // Takes the input files through to an outcome for each interview.
-import unicode
 import ./camps { Camps }
 import ./drawn { Drawn, drawn_sites_are_drawable, is_sample }
 import ./fieldwork { drawn_share_a_sample, sound_survey_has_no_flags, unflagged_share_a_sample }
@@ -10,15 +9,13 @@ import ./kinds { Kinds }
 import ./sheet { Sheet, as_cell }
 import ./weights { Outcome, is_chance_of, weigh }
 
-// Everything that's printed comes from a Survey, so the rules are claimed of it.
+// All of the results come from a Survey, so the rules are claimed of it.
 pub type Survey {
   pub readonly frame: Frame,
   pub readonly camps: Camps,
   pub readonly interviews: Interviews,
   pub readonly drawn: Drawn?,
   pub readonly outcomes: List<Outcome>,
-  pub readonly file_warnings: List<Text>,
-  pub readonly households_with_lost_camps: List<Text>,
   // The results are narrowed to this one, but the fields aren't.
   pub readonly stratum: Text? = none,
 }
@@ -111,15 +108,7 @@ pub fn Survey.read(sheets: Sheets, livestock: Kinds? = none) -> Survey {
     sound_survey_has_no_flags(frame, camps, interviews.all, sample)
   }
 
-  file_warnings = [
-    sheets.plan.warning,
-    sheets.sites.warning,
-    sheets.camps.warning,
-    sheets.interviews.warning,
-    sheets.drawn?.warning,
-  ].filter_map(warning => warning)
-  households_with_lost_camps = camps.households_with_lost_camps(sheets.camps, frame)
-  Survey { frame, camps, interviews, drawn, outcomes, file_warnings, households_with_lost_camps }
+  Survey { frame, camps, interviews, drawn, outcomes }
 }
 
 pub data BadStratum { problem: Text }
@@ -180,51 +169,4 @@ pub fn Survey.shows(self, at: Size) -> Bool {
   interview = @interviews.all[at]
   @frame.is_in_stratum(interview.site, stratum)
     or (@outcomes[at] is :counted(_) and @covers(interview.household))
-}
-
-// What the statistician should look into, though the results are complete without it.
-pub table Warning | summary: Str {
-  flagged         | "flagged and given no weight"
-  unlisted_camp   | "with a camp that isn't on the list of sites"
-  herds_differ    | "repeated with different livestock"
-}
-
-pub fn Survey.warning(self, at: Size) -> Warning? {
-  interview = @interviews.all[at]
-  match @outcomes[at] {
-    :flagged(_) => :flagged
-    :counted(_) if not @camps.unlisted(interview.household, @frame).is_empty() => :unlisted_camp
-    :repeat(first) if @interviews.all[first].herd != interview.herd => :herds_differ
-    :counted(_) | :repeat(_) => none
-  }
-}
-
-// Returns the households that have camps but no interview. Each may be a misspelling of another,
-// whose chance then lacks those camps.
-pub fn Survey.uninterviewed(self) -> List<Text> {
-  interviewed = Set.of(@interviews.all.map(interview => interview.household))
-  @camps.households().filter(household => not interviewed.has(household))
-}
-
-// Names of one kind that are equal in lower case. They stay distinct, since codes may differ only
-// in case, but they may be one name that was typed in several ways.
-pub data CaseClash { kind: Text, spellings: List<Text> }
-
-pub fn Survey.case_clashes(self) -> List<CaseClash> {
-  households = @camps.households() + @interviews.all.map(interview => interview.household)
-  case_clashes_among("households", households)
-    + case_clashes_among("sites", @frame.district_by_site.keys())
-    + case_clashes_among("districts", @frame.districts.keys())
-    + case_clashes_among("strata", @frame.districts.map((_, district) => district.stratum.name))
-}
-
-fn case_clashes_among(kind: Str, names: [Text]) -> List<CaseClash> {
-  Set.of(names)
-    .keys()
-    .group_by(name => unicode.lower(name))
-    .filter_map((_, spellings) => if spellings.size > 1 {
-      CaseClash { kind, spellings }
-    } else {
-      none
-    })
 }

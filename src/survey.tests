@@ -9,6 +9,7 @@ import ./joint { Spread, joint_chance }
 import ./report
 import ./totals { totals }
 import ./variance { exact_variance, variance_bounds }
+import ./warnings { about_files, about_results }
 
 const stratum_count = 2
 const district_count = 4
@@ -142,6 +143,12 @@ fn Country.files(self, visits: [Visit]) -> [Text; 4] {
 }
 
 fn survey_of(files: [Text; 4]) -> Survey { Survey.read(sheets_of(files)) }
+
+// Returns all of the warnings that these sheets get without `--errors`.
+fn warnings_of(sheets: Sheets) -> List<Text> {
+  survey = Survey.read(sheets)
+  about_files(sheets, survey) + about_results(survey)
+}
 
 fn Country.survey(self, visits: [Visit]) -> Survey { survey_of(@files(visits)) }
 
@@ -356,7 +363,7 @@ test "a stratum that any sample reaches never lacks all of its interviews unnoti
   for kept in 0..=all.size {
     visits = all[..kept]
     for survey in [country.survey(visits), country.survey_given(sample, visits)] {
-      expect report.warnings(survey).filter(warning => warning.starts_with("strata"))
+      expect about_results(survey).filter(warning => warning.starts_with("strata"))
         == country.missing_strata_warnings(samples, visits)
     }
   }
@@ -378,7 +385,7 @@ fn Country.undrawn_warnings(self, samples: [Sample]) -> List<Text> {
 test "a site that's in no sample never goes unnoticed, whoever is interviewed" (seed: u64) {
   var rng = random.new(seed)
   country = Country(edit rng)
-  warnings = report.warnings(country.survey(country.stray_visits(edit rng)))
+  warnings = about_results(country.survey(country.stray_visits(edit rng)))
   expect warnings.filter(warning => warning.starts_with("the plan"))
     == country.undrawn_warnings(country.samples())
 }
@@ -439,7 +446,7 @@ test "what's printed has the model's weights, totals and warnings" (seed: u64) {
     sheep,{counted.sum(visit => country.sheep(visit))},{sheep.rounded(2)}
 
     """
-  expect report.warnings(survey)
+  expect warnings_of(sheets_of(country.files(visits)))
     == warnings.map((warning, count) => "{count.with_noun("interview", "interviews")} {warning}")
       + country.unvisited_warnings(visits)
       + country.missing_strata_warnings(samples, visits)
@@ -460,8 +467,8 @@ fn sound_files(edit rng: random.Rng) -> [Text; 4] {
 }
 
 // Leaves out the warnings that those files may have already, since they don't point to a mistake.
-fn warns_of_mistake(survey: Survey) -> Bool {
-  report.warnings(survey).any(warning => {
+fn warns_of_mistake(files: [Text; 4]) -> Bool {
+  warnings_of(sheets_of(files)).any(warning => {
     not warning.starts_with("strata with no interview")
       and not warning.starts_with("the plan never draws")
   })
@@ -472,7 +479,7 @@ test "a misspelled name never changes the results unnoticed" (seed: u64) {
   var rng = random.new(seed)
   files = sound_files(edit rng)
   sound = survey_of(files)
-  expect not warns_of_mistake(sound)
+  expect not warns_of_mistake(files)
 
   for file in 1..files.size {
     for at, byte in files[file].bytes {
@@ -480,7 +487,7 @@ test "a misspelled name never changes the results unnoticed" (seed: u64) {
       var misspelled = copy files
       misspelled[file].insert(at, "x")
       survey = survey_of(misspelled) catch _ { continue }  // A refusal is noticed.
-      expect warns_of_mistake(survey) or report.tables(survey) == report.tables(sound)
+      expect warns_of_mistake(misspelled) or report.tables(survey) == report.tables(sound)
     }
   }
 }
@@ -503,7 +510,7 @@ test "names in another case never change the results unnoticed, in any of the fi
     }
 
     survey = survey_of(retyped) catch _ { continue }  // A refusal is noticed.
-    expect warns_of_mistake(survey) or report.tables(survey).lower_ascii() == sound
+    expect warns_of_mistake(retyped) or report.tables(survey).lower_ascii() == sound
   }
 }
 
@@ -545,7 +552,7 @@ test "just the names of one kind that are equal in lower case are pointed out" (
     + clashes_among("sites", sites)
     + clashes_among("districts", districts)
     + clashes_among("strata", strata.first_items(districts.size))
-  expect report.warnings(survey).first_where(warning => warning.contains("case"))
+  expect about_results(survey).first_where(warning => warning.contains("case"))
     == if clashes.is_empty() { none } else { "names differ only in case: {clashes.join(", ")}" }
 }
 
@@ -743,7 +750,7 @@ test "errors may be too high just if the plan keeps sites apart, whoever is inte
   var rng = random.new(seed)
   country = Country(edit rng)
   survey = country.survey(country.stray_visits(edit rng))
-  warnings = report.warnings(survey, errors_of(survey))
+  warnings = about_results(survey, errors_of(survey))
   expect warnings.any(warning => warning.starts_with("errors may be too high"))
     == keeps_sites_apart(country.samples())
 }
@@ -765,8 +772,8 @@ test "asking for errors never changes a chance, a weight, a flag or a total" (se
     expect if is_total { longer.starts_with("{line}  ") } else { longer == line }
   }
 
-  before = report.warnings(survey)
-  expect report.warnings(survey, errors).first_items(before.size) == before
+  before = about_results(survey)
+  expect about_results(survey, errors).first_items(before.size) == before
 }
 
 test "a variance is within its bounds, and how close they are never changes the errors" (
@@ -834,7 +841,7 @@ test "a stratum has the whole survey's rows and warnings, and the sums of its co
 
     province = narrowed(survey, stratum)
     expect report.weights_csv(province) == rows
-    expect report.warnings(province) == report.warnings(survey)
+    expect about_results(province) == about_results(survey)
     for at, total in totals(province) {
       var weighted = Ratio(0, 1)
       for household in counted {
@@ -910,10 +917,10 @@ test "a camp in another column gets a warning just if it's lost, and changes no 
   (survey, plain) = (Survey.read(wide), Survey.read(narrow))
   expect report.tables(survey, errors_of(survey)) == report.tables(plain, errors_of(plain))
 
-  var warnings = report.warnings(plain)
+  var warnings = warnings_of(narrow)
   if not losers.is_empty() {
     warnings.insert(0, "camps need a row each, but other columns have sites: {losers.join(", ")}")
   }
 
-  expect report.warnings(survey) == warnings
+  expect warnings_of(wide) == warnings
 }
