@@ -7,7 +7,7 @@ const sites: [u8] = embed "../example/sites.csv"
 const camps: [u8] = embed "../example/camps.csv"
 const interviews: [u8] = embed "../example/interviews.csv"
 const inputs = "--plan plan --sites sites --camps camps --interviews interviews"
-const one_flagged = "survey-weights: 1 interview flagged and given no weight\n"
+const one_flagged = "1 interview flagged and given no weight"
 const no_interview = "strata with no interview"
 const never_drawn = "the plan never draws some sites"
 const weights_header = "household,site,status,chance,weight,chance_decimal,weight_decimal,note"
@@ -48,8 +48,7 @@ test "the example's weights, as CSV" with scenarios {
 
     """
   with_example(() => {
-    expect run_command("{inputs} --csv weights")
-      == CommandResult { exit_code: 1, stdout, stderr: one_flagged }
+    expect run_command("{inputs} --csv weights") == warned(stdout, one_flagged)
   })
 }
 
@@ -63,8 +62,7 @@ test "the example's totals, as CSV" with scenarios {
 
     """
   with_example(() => {
-    expect run_command("{inputs} --csv totals")
-      == CommandResult { exit_code: 1, stdout, stderr: one_flagged }
+    expect run_command("{inputs} --csv totals") == warned(stdout, one_flagged)
   })
 }
 
@@ -100,18 +98,26 @@ test "an unlisted camp, and herds that differ, are pointed out" with scenarios {
     Bat,T2,repeat,,,,,counted on line 2 with different livestock
 
     """
-  stderr = "survey-weights: 1 interview with a camp that isn't on the list of sites; "
-    + "1 interview repeated with different livestock\n"
+  warning = "1 interview with a camp that isn't on the list of sites; "
+    + "1 interview repeated with different livestock"
   with_example(() => {
     write_arkhangai()
     write_file("camps", "household,site\nBat,T1\nBat,t3\nBat,T2\nBat,T9\n")
     write_file("interviews", "household,site,sheep\nBat,T1,10\nBat,T2,11\n")
-    expect run_command("{inputs} --csv weights") == CommandResult { exit_code: 1, stdout, stderr }
+    expect run_command("{inputs} --csv weights") == warned(stdout, warning)
   })
 }
 
 fn warned(stdout: Str, message: Str) -> CommandResult {
   CommandResult { exit_code: 1, stdout, stderr: "survey-weights: {message}\n" }
+}
+
+// Runs a command that has to end with warnings, and returns them.
+fn warning_from(arguments: Str) -> Text {
+  run = run_command(arguments)
+  warning = run.stderr.trim_prefix("survey-weights: ").trim_suffix("\n")
+  expect run == warned(run.stdout, warning)
+  warning
 }
 
 fn refusal(message: Str) -> CommandResult {
@@ -153,9 +159,7 @@ test "two ditto marks can't hide a camp unnoticed" with scenarios {
     write_arkhangai()
     write_file("camps", "household,site,season\nDorj,T2,winter\nBat,T1,\"\nBat,T2,\"\n")
     write_file("interviews", "household,site\nDorj,T2\nBat,T1\n")
-    run = run_command(inputs)
-    expect run.exit_code == 1
-    expect run.stderr == "survey-weights: camps:3: quotes join several lines into one row\n"
+    expect warning_from(inputs) == "camps:3: {joined}"
   })
 }
 
@@ -165,7 +169,7 @@ test "joined lines are pointed out in any of the files" with scenarios {
   (first_heading, some(rest)) = contents.cut(',') else panic("a file has several columns")
   with_example(() => {
     write_file(name, concat(["\"", first_heading, "\n\",", rest]))
-    expect run_command(inputs).stderr.contains("{name}:1: quotes join several lines")
+    expect warning_from(inputs).contains("{name}:1: {joined}")
   })
 }
 
@@ -174,9 +178,7 @@ test "a camp under a misspelled household is pointed out" with scenarios {
     write_arkhangai()
     write_file("camps", "household,site\nBat,T1\nBatt,T2\n")
     write_file("interviews", "household,site\nBat,T1\n")
-    run = run_command(inputs)
-    expect run.exit_code == 1
-    expect run.stderr == "survey-weights: 1 household with camps but no interview: Batt\n"
+    expect warning_from(inputs) == "1 household with camps but no interview: Batt"
   })
 }
 
@@ -185,9 +187,9 @@ test "only the first ten households with no interview are named" with scenarios 
   with_example(() => {
     write_file("camps", "household,site\n" + List.filled_by(count, at => "{at},T1\n").join(""))
     write_file("interviews", "household,site\n")
-    expect run_command(inputs).stderr
-      == "survey-weights: {count} households with camps but no interview: "
-        + "0, 1, 2, 3, 4, 5, 6, 7, 8, 9{ending}; {no_interview}: Arkhangai, Zavkhan\n"
+    expect warning_from(inputs)
+      == "{count} households with camps but no interview: "
+        + "0, 1, 2, 3, 4, 5, 6, 7, 8, 9{ending}; {no_interview}: Arkhangai, Zavkhan"
   })
 }
 
@@ -215,24 +217,23 @@ fn write_sound_survey() {
 test "a household that's typed in two cases counts twice, with a warning" with scenarios {
   (upper, lower) = each(("Bat", "bat"), ("Бат", "бат"))
   stdout = "total,sampled,weighted\nhouseholds,5,13.25\nsheep,950,2475.00\ngoats,405,1050.00\n"
-  stderr = "survey-weights: names differ only in case: households {upper} and {lower}\n"
+  warning = "names differ only in case: households {upper} and {lower}"
   with_example(() => {
     for (file, text) in [("camps", sound_camps), ("interviews", sound_interviews)] {
       write_file(file, text.replace("Bat,T1", "{upper},T1").replace("Bat,T2", "{lower},T2"))
     }
 
-    expect run_command("{inputs} --csv totals") == CommandResult { exit_code: 1, stdout, stderr }
+    expect run_command("{inputs} --csv totals") == warned(stdout, warning)
   })
 }
 
 test "a stratum that's typed in two cases is two strata, with a warning" with scenarios {
   stdout = "total,sampled,weighted\nhouseholds,4,8.60\nsheep,740,1458.00\ngoats,315,645.00\n"
-  stderr = "survey-weights: names differ only in case: strata Zavkhan and zavkhan; "
-    + "{no_interview}: zavkhan\n"
+  warning = "names differ only in case: strata Zavkhan and zavkhan; " + "{no_interview}: zavkhan"
   with_example(() => {
     write_sound_survey()
     write_file("plan", plan.replace("Zavkhan,1,Ider", "zavkhan,1,Ider"))
-    expect run_command("{inputs} --csv totals") == CommandResult { exit_code: 1, stdout, stderr }
+    expect run_command("{inputs} --csv totals") == warned(stdout, warning)
   })
 }
 
@@ -243,9 +244,8 @@ test "only the first ten names in two cases are given, whatever their kinds" wit
   with_example(() => {
     for file in ["camps", "interviews"] { write_file(file, rows) }
     write_file("plan", plan.replace("Zavkhan,1,Ider", "zavkhan,1,Ider"))
-    expect run_command(inputs).stderr
-      == "survey-weights: names differ only in case: {first_nine}, {ending}; "
-        + "{no_interview}: Zavkhan, zavkhan\n"
+    expect warning_from(inputs)
+      == "names differ only in case: {first_nine}, {ending}; " + "{no_interview}: Zavkhan, zavkhan"
   })
 }
 
@@ -282,8 +282,8 @@ test "a repeat is still compared on the kinds that are named" with scenarios {
     write_file("camps", "household,site\nBat,T1\nBat,T2\n")
     write_file("interviews", "household,site,sheep,goats\nBat,T1,10,5\nBat,T2,10,6\n")
     expect run_command("{inputs} --livestock sheep").exit_code == 0
-    expect run_command("{inputs} --livestock goats").stderr
-      == "survey-weights: 1 interview repeated with different livestock\n"
+    expect warning_from("{inputs} --livestock goats")
+      == "1 interview repeated with different livestock"
   })
 }
 
@@ -309,7 +309,7 @@ test "given the drawn sites, only the strays are flagged" with scenarios {
     Dorj,T4,flagged,,,,,the site isn't one of the household's camps
 
     """
-  stderr = "survey-weights: 4 interviews flagged and given no weight\n"
+  warning = "4 interviews flagged and given no weight"
   with_example(() => {
     write_file("camps", sound_camps + "Zul,K1\nBold,X9\n")
     write_file(
@@ -317,9 +317,8 @@ test "given the drawn sites, only the strays are flagged" with scenarios {
       sound_interviews.replace("goats\n", "goats\nTuya,T3,140,120\n")
         + "Zul,K1,50,20\nBold,X9,95,30\nDorj,T4,80,45\n",
     )
-    write_file("drawn", "site\nT1\nT2\nC1\nO1\n")
-    expect run_command("{inputs} --drawn drawn --csv weights")
-      == CommandResult { exit_code: 1, stdout, stderr }
+    write_file("drawn", sound_drawn)
+    expect run_command("{inputs} --drawn drawn --csv weights") == warned(stdout, warning)
   })
 }
 
@@ -336,8 +335,7 @@ test "a site that wasn't drawn is flagged, even where the plan had room for it" 
   with_example(() => {
     write_sound_survey()
     write_file("drawn", "site\nT1\nT2\nC1\nI2\n")
-    expect run_command("{inputs} --drawn drawn --csv weights")
-      == CommandResult { exit_code: 1, stdout, stderr: one_flagged }
+    expect run_command("{inputs} --drawn drawn --csv weights") == warned(stdout, one_flagged)
   })
 }
 
@@ -369,11 +367,8 @@ test "the drawn sites are read like the other files" with scenarios {
     write_sound_survey()
     expect run_command("{inputs} --drawn drawn") == refusal("drawn: no such file or folder")
     write_file("drawn", "\u{feff}Note; Site\r\n;\r\n\"by the\nwell\"; T1\r\n;T2\r\n;C1\r\n;O1\r\n")
-    expect run_command("{inputs} --drawn drawn") == CommandResult {
-      exit_code: 1,
-      stdout: run_command(inputs).stdout,
-      stderr: "survey-weights: drawn:3: quotes join several lines into one row\n",
-    }
+    expect run_command("{inputs} --drawn drawn")
+      == warned(run_command(inputs).stdout, "drawn:3: {joined}")
   })
 }
 
@@ -418,16 +413,25 @@ test "--errors adds five columns to the totals" with scenarios {
   })
 }
 
-// Writes a survey whose households share camps, districts and strata.
-fn write_two_strata(more_camps: Str, interview_rows: Str) {
+// These households share camps, districts and strata.
+const mingled_camps =
+  "Bat,T1 Bat,T2 Dorj,T2 Tuya,C1 Tuya,T3 Saran,O1 Saran,K2 Naran,I1 Naran,O3 Naran,T2 Oyun,I2"
+
+// Writes a survey of Arkhangai and Zavkhan, and any more places. Those two draw a pair at each
+// stage, so they keep no sites apart.
+fn write_paired_draws(
+  camp_rows: Str,
+  interview_rows: Str,
+  more_plan: Str = "",
+  more_sites: Str = "",
+) {
   write_survey(
     "Arkhangai,2,Tariat,2 Arkhangai,2,Chuluut,2 Arkhangai,2,Khangai,2 "
-      + "Zavkhan,2,Otgon,2 Zavkhan,2,Ider,2 Zavkhan,2,Tes,2",
+      + "Zavkhan,2,Otgon,2 Zavkhan,2,Ider,2 Zavkhan,2,Tes,2 {more_plan}",
     "T1,Tariat T2,Tariat T3,Tariat T4,Tariat C1,Chuluut C2,Chuluut C3,Chuluut "
       + "K1,Khangai K2,Khangai K3,Khangai O1,Otgon O2,Otgon O3,Otgon O4,Otgon "
-      + "I1,Ider I2,Ider I3,Ider E1,Tes E2,Tes",
-    "Bat,T1 Bat,T2 Dorj,T2 Tuya,C1 Tuya,T3 Saran,O1 Saran,K2 Naran,I1 Naran,O3 Naran,T2 Oyun,I2 "
-      + more_camps,
+      + "I1,Ider I2,Ider I3,Ider E1,Tes E2,Tes {more_sites}",
+    camp_rows,
     interview_rows,
   )
 }
@@ -451,8 +455,8 @@ test "the errors are aligned right in the plain table" with scenarios {
 
     """
   with_example(() => {
-    write_two_strata(
-      "",
+    write_paired_draws(
+      mingled_camps,
       "household,site,sheep,goats Bat,T1,210,90 Bat,T2,210,90 Dorj,T2,80,45 Tuya,C1,150,120 "
         + "Saran,O1,300,60 Naran,T2,40,0 Naran,I1,40,0 Oyun,I2,125,75",
     )
@@ -468,19 +472,19 @@ test "strays, repeats, unlisted camps and other columns add nothing to the error
     sheep,905,1652.15,180029.04,424.30,25.68,905.00,2483.77
 
     """
-  stderr = "survey-weights: 1 interview flagged and given no weight; "
+  warning = "{one_flagged}; "
     + "1 interview repeated with different livestock; "
-    + "1 interview with a camp that isn't on the list of sites\n"
+    + "1 interview with a camp that isn't on the list of sites"
   with_example(() => {
-    write_two_strata(
-      "Bold,T4 Dorj,X9",
+    write_paired_draws(
+      "{mingled_camps} Bold,T4 Dorj,X9",
       "household,site,year,sheep,goats Bold,T4,2026,500,500 Bat,T1,2026,210,90 Bat,T2,2026,999,1 "
         + "Dorj,T2,2026,80,45 Tuya,C1,2026,150,120 Saran,O1,2026,300,60 Naran,T2,2026,40,0 "
         + "Naran,I1,2026,40,0 Oyun,I2,2026,125,75",
     )
     write_file("drawn", "site\nT1\nT2\nC1\nC2\nO1\nO2\nI1\nI2\n")
     expect run_command("{inputs} --drawn drawn --livestock goats,sheep --errors --csv totals")
-      == CommandResult { exit_code: 1, stdout, stderr }
+      == warned(stdout, warning)
   })
 }
 
@@ -491,7 +495,7 @@ test "a negative variance has no margin, and a warning unless it isn't printed" 
     horses,26,42.40,32.96,5.74,13.54,31.15,53.65
 
     """
-  stderr = "survey-weights: negative variance: households\n"
+  warning = "negative variance: households"
   with_example(() => {
     write_tariat(
       2,
@@ -499,8 +503,7 @@ test "a negative variance has no margin, and a warning unless it isn't printed" 
       "Bat,T1 Bat,T4 Dorj,T2 Tuya,T1",
       "household,site,horses Bat,T1,12 Dorj,T2,6 Tuya,T1,8",
     )
-    expect run_command("{inputs} --errors --csv totals")
-      == CommandResult { exit_code: 1, stdout, stderr }
+    expect run_command("{inputs} --errors --csv totals") == warned(stdout, warning)
     expect run_command("{inputs} --errors --csv weights")
       == CommandResult { stdout: run_command("{inputs} --csv weights").stdout }
   })
@@ -508,7 +511,7 @@ test "a negative variance has no margin, and a warning unless it isn't printed" 
 
 test "a variance that's barely negative keeps its sign" with scenarios {
   stdout = "{errors_header}\nhouseholds,3,4.58,-0.36,,,,\nyaks,9,12.92,-0.00,,,,\n"
-  stderr = "survey-weights: negative variance: households, yaks\n"
+  warning = "negative variance: households, yaks"
   with_example(() => {
     write_tariat(
       2,
@@ -516,8 +519,7 @@ test "a variance that's barely negative keeps its sign" with scenarios {
       "A,T1 A,T3 B,T2 B,T4 C,T1 C,T5 C,T6",
       "household,site,yaks A,T1,1 B,T2,3 C,T1,5",
     )
-    expect run_command("{inputs} --errors --csv totals")
-      == CommandResult { exit_code: 1, stdout, stderr }
+    expect run_command("{inputs} --errors --csv totals") == warned(stdout, warning)
   })
 }
 
@@ -565,8 +567,7 @@ test "if nobody is counted, every variance is 0" with scenarios {
     "{errors_header}\nhouseholds,0,0.00,0.00,0.00,,0.00,0.00\nyaks,0,0.00,0.00,0.00,,0.00,0.00\n"
   with_example(() => {
     write_tariat(2, 4, "", "household,site,yaks Bat,T1,5")
-    expect run_command("{inputs} --errors --csv totals")
-      == CommandResult { exit_code: 1, stdout, stderr: one_flagged }
+    expect run_command("{inputs} --errors --csv totals") == warned(stdout, one_flagged)
   })
 }
 
@@ -588,12 +589,12 @@ test "a plan that keeps sites apart gets a warning, unless no errors are printed
     Saran,O1,counted,4/9,9/4,0.4444444444,2.250000,
 
     """
-  stderr = "survey-weights: {too_high}: stratum Zavkhan, "
-    + "district Chuluut, district Khangai, district Otgon, district Ider\n"
+  warning = "{too_high}: stratum Zavkhan, "
+    + "district Chuluut, district Khangai, district Otgon, district Ider"
   with_example(() => {
     write_sound_survey()
     expect run_command("{inputs} --livestock sheep --errors --csv totals")
-      == CommandResult { exit_code: 1, stdout: totals, stderr }
+      == warned(totals, warning)
     expect run_command("{inputs} --errors --csv weights") == CommandResult { stdout: weights }
   })
 }
@@ -610,24 +611,20 @@ test "the first ten places that keep sites apart are named, strata first" with s
       "",
       "household,site",
     )
-    expect run_command("{inputs} --errors").stderr
-      == "survey-weights: {no_interview}: M, Z, A; "
-        + "{too_high}: stratum Z, stratum A, {first_eight}{ending}\n"
+    expect warning_from("{inputs} --errors")
+      == "{no_interview}: M, Z, A; " + "{too_high}: stratum Z, stratum A, {first_eight}{ending}"
   })
 }
 
 // Writes a survey whose households each keep to one stratum, and in which nobody camps in Увс.
 fn write_three_strata(more_camps: Str = "", more_interviews: Str = "") {
-  write_survey(
-    "Arkhangai,2,Tariat,2 Arkhangai,2,Chuluut,2 Arkhangai,2,Khangai,2 "
-      + "Zavkhan,2,Otgon,2 Zavkhan,2,Ider,2 Zavkhan,2,Tes,2 Увс,1,Sagil,2",
-    "T1,Tariat T2,Tariat T3,Tariat T4,Tariat C1,Chuluut C2,Chuluut C3,Chuluut "
-      + "K1,Khangai K2,Khangai K3,Khangai O1,Otgon O2,Otgon O3,Otgon O4,Otgon "
-      + "I1,Ider I2,Ider I3,Ider E1,Tes E2,Tes S1,Sagil S2,Sagil S3,Sagil",
+  write_paired_draws(
     "Bat,T1 Bat,T2 Dorj,T2 Tuya,C1 Tuya,T3 Saran,O1 Saran,E2 Naran,I1 Naran,O3 Oyun,I2 "
       + more_camps,
     "household,site,sheep,goats Saran,O1,300,60 Bat,T1,210,90 Naran,I1,40,0 Dorj,T2,80,45 "
       + "Bat,T2,210,90 Oyun,I2,125,75 Tuya,C1,150,120 Naran,O3,40,0 {more_interviews}",
+    more_plan: "Увс,1,Sagil,2",
+    more_sites: "S1,Sagil S2,Sagil S3,Sagil",
   )
 }
 
@@ -680,7 +677,7 @@ test "a stratum lists its strays, and needs the whole survey's drawn sites" with
     write_three_strata("Bold,K1", "Bold,K1,55,5")
     write_file("drawn", "site\nT1\nT2\nC1\nC2\nO1\nO3\nI1\nI2\nS1\nS2\n")
     expect run_command("{inputs} --stratum Arkhangai --csv weights --drawn drawn")
-      == warned(stdout, "1 interview flagged and given no weight; {no_interview}: Увс")
+      == warned(stdout, "{one_flagged}; {no_interview}: Увс")
 
     write_three_strata()
     write_file("drawn", "site\nT1\nT2\nC1\nC2\n")
@@ -706,7 +703,7 @@ test "an interview at an unlisted site is in no stratum, but still gets its warn
   with_example(() => {
     write_three_strata("Bold,X9", "Bold,X9,55,5")
     expect run_command("{inputs} --stratum Zavkhan --livestock goats")
-      == warned(stdout, "1 interview flagged and given no weight; {no_interview}: Увс")
+      == warned(stdout, "{one_flagged}; {no_interview}: Увс")
   })
 }
 
@@ -762,10 +759,8 @@ test "a household counts in a stratum if it camps there, wherever it was intervi
   totals = "total,sampled,weighted\nhouseholds,2,2.23\nsheep,510,564.17\ngoats,150,169.18\n"
   with_example(() => {
     write_three_strata("Saran,S1 Bat,S3", "Saran,S1,300,60 Dorj,S1,80,45")
-    expect run_command("{inputs} --stratum Увс --csv weights")
-      == CommandResult { exit_code: 1, stdout: weights, stderr: one_flagged }
-    expect run_command("{inputs} --stratum Увс --csv totals")
-      == CommandResult { exit_code: 1, stdout: totals, stderr: one_flagged }
+    expect run_command("{inputs} --stratum Увс --csv weights") == warned(weights, one_flagged)
+    expect run_command("{inputs} --stratum Увс --csv totals") == warned(totals, one_flagged)
   })
 }
 
@@ -778,12 +773,11 @@ test "a negative variance is the stratum's, but sites that are kept apart may be
       "Bat,T1 Bat,T4 Dorj,T2 Tuya,T1 Saran,O1",
       "household,site,yaks Bat,T1,1 Dorj,T2,1 Tuya,T1,1 Saran,O1,0",
     )
-    apart = "errors may be too high, since some sites are never drawn together: district Otgon\n"
-    expect run_command("{inputs} --errors").stderr
-      == "survey-weights: negative variance: yaks; {apart}"
-    expect run_command("{inputs} --errors --stratum Arkhangai").stderr
-      == "survey-weights: negative variance: households, yaks; {apart}"
-    expect run_command("{inputs} --errors --stratum Zavkhan").stderr == "survey-weights: {apart}"
+    apart = "{too_high}: district Otgon"
+    expect warning_from("{inputs} --errors") == "negative variance: yaks; {apart}"
+    expect warning_from("{inputs} --errors --stratum Arkhangai")
+      == "negative variance: households, yaks; {apart}"
+    expect warning_from("{inputs} --errors --stratum Zavkhan") == apart
   })
 }
 
@@ -823,8 +817,7 @@ test "only the first ten households that lose a camp are named" with scenarios {
   with_example(() => {
     // A household that's named after a site loses no camp by that.
     write_file("camps", "household,site,site_2\nT4,T1,\n{rows}")
-    expect run_command(inputs).stderr
-      .starts_with("survey-weights: {row_each}: 0, 1, 2, 3, 4, 5, 6, 7, 8, 9{ending}; ")
+    expect warning_from(inputs).starts_with("{row_each}: 0, 1, 2, 3, 4, 5, 6, 7, 8, 9{ending}; ")
   })
 }
 
@@ -950,8 +943,7 @@ test "only the first ten strata with no interview are named" with scenarios {
   site_rows = List.filled_by(count, at => "s{at},d{at}").join(" ")
   with_example(() => {
     write_survey(plan_rows, site_rows, "", "household,site")
-    expect run_command(inputs).stderr
-      == "survey-weights: {no_interview}: 0, 1, 2, 3, 4, 5, 6, 7, 8, 9{ending}\n"
+    expect warning_from(inputs) == "{no_interview}: 0, 1, 2, 3, 4, 5, 6, 7, 8, 9{ending}"
   })
 }
 
@@ -975,8 +967,7 @@ test "the first ten places that are never drawn are named, strata first" with sc
   first_nine = List.filled_by(9, at => "district {at}").join(", ")
   with_example(() => {
     write_survey(plan_rows, site_rows, "", "household,site")
-    expect run_command(inputs).stderr
-      == "survey-weights: {never_drawn}: stratum Z, {first_nine}{ending}\n"
+    expect warning_from(inputs) == "{never_drawn}: stratum Z, {first_nine}{ending}"
   })
 }
 
@@ -1053,7 +1044,7 @@ test "a survey that gets every warning has them in order" with scenarios {
   warnings: List<Text> = [
     "camps:2: {joined}",
     "{row_each}: Dorj",
-    "1 interview flagged and given no weight",
+    one_flagged,
     "1 interview with a camp that isn't on the list of sites",
     "1 interview repeated with different livestock",
     "1 household with camps but no interview: Saran",
