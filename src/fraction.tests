@@ -1,6 +1,6 @@
 import big { Integer }
 
-fn ratio(top: Int, bottom: Int) -> Fraction {
+pub fn ratio(top: Int, bottom: Int) -> Fraction {
   Fraction(Integer.from_int(top), Integer.from_int(bottom))
 }
 

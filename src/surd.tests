@@ -1,6 +1,4 @@
-fn ratio(top: Int, bottom: Int) -> Fraction {
-  Fraction(Integer.from_int(top), Integer.from_int(bottom))
-}
+import ./fraction { ratio }
 
 fn nearest_root(radicand: Fraction) -> Int? {
   round_surd(Fraction.whole(0), Fraction.whole(1), radicand).to_int()

@@ -1,9 +1,8 @@
 // Checks the rules against a model that lists every sample of a small country, one by one.
-import big { Integer }
 import random
 import ./drawn { Drawn }
 import ./errors { errors_of }
-import ./fraction { Fraction }
+import ./fraction { Fraction, ratio }
 import ./helpers { sheet_of, sheets_of }
 import ./joint { Spread, joint_chance }
 import ./report
@@ -655,10 +654,6 @@ fn crowded_country(edit rng: random.Rng) -> Country {
   country
 }
 
-fn quotient(top: Int, bottom: Int) -> Fraction {
-  Fraction(Integer.from_int(top), Integer.from_int(bottom))
-}
-
 // The households are the first total, and the sheep are the second.
 fn Household.amount(self, total: Int) -> Int {
   if total == 0 { 1 } else { @sheep }
@@ -671,8 +666,8 @@ fn variance_by_pairs(samples: [Sample], counted: [Household], total: Int) -> Fra
   for a in counted {
     for b in counted {
       weights =
-        quotient(whole * whole, share_reaching(samples, a.camps) * share_reaching(samples, b.camps))
-      factor = weights.plus(quotient(-whole, share_reaching_both(samples, a, b)))
+        ratio(whole * whole, share_reaching(samples, a.camps) * share_reaching(samples, b.camps))
+      factor = weights.plus(ratio(-whole, share_reaching_both(samples, a, b)))
       amounts = Fraction.whole(a.amount(total) * b.amount(total))
       variance = variance.plus(factor.times(amounts)).reduced()
     }
@@ -718,7 +713,7 @@ fn check_average_variances(samples: [Sample], surveys: [Survey], reachable: [Hou
     for at, survey in surveys {
       error = totals(survey)[total].estimate.minus(truth)
       difference = exact_variance(survey, total).minus(error.times(error))
-      excess = excess.plus(difference.times(quotient(samples[at].share, whole))).reduced()
+      excess = excess.plus(difference.times(ratio(samples[at].share, whole))).reduced()
     }
 
     // The true variance takes off the amounts' product for each pair that no sample can show.
@@ -873,7 +868,7 @@ test "averaged over every sample, a stratum's totals and variances are fair to a
   for total in 0..2 {
     var average = Fraction.whole(0)
     for at, survey in surveys {
-      chance = quotient(samples[at].share, whole)
+      chance = ratio(samples[at].share, whole)
       average = average.plus(totals(survey)[total].estimate.times(chance)).reduced()
     }
 
