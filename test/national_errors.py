@@ -5,18 +5,15 @@ The errors are checked one pair of households at a time, in decimals of 80 digit
 for every pair, so just the camels are checked, which few households keep. With the argument `all`,
 every total is, which takes many minutes.
 """
-import csv
-import io
-import os
 import random
-import subprocess
 import sys
-import time
 from collections import Counter, defaultdict
 from decimal import Decimal, getcontext
 from functools import lru_cache
 from itertools import combinations
 from math import comb, prod
+
+from common import name, run, write, write_frame
 
 INTERVIEWS, STRATA, DISTRICTS, DISTRICTS_DRAWN, SITES_DRAWN = 12_000, 21, 16, 5, 30
 LIVESTOCK = ["sheep", "goats", "cattle", "horses", "camels"]
@@ -90,34 +87,11 @@ def expected_errors(households):
         yield [total, str(sampled), *(f"{number:.2f}" for number in numbers)]
 
 
-def name(place):
-    return "-".join(map(str, place))
+def totals(*options):
+    return [list(row.values()) for row in run("totals", *options)]
 
 
-def write(path, header, rows):
-    with open(path, "w", newline="") as file:
-        csv.writer(file).writerows([header, *rows])
-
-
-def run(*options):
-    files = [f"--{each}={each}.csv" for each in ["plan", "sites", "camps", "interviews"]]
-    start = time.monotonic()
-    command = [os.environ["PROGRAM"], *files, *options, "--csv", "totals"]
-    result = subprocess.run(command, stdout=subprocess.PIPE, text=True, check=True, timeout=60)
-    print("totals", *options, f"took {time.monotonic() - start:.1f} s")
-    return list(csv.reader(io.StringIO(result.stdout)))[1:]
-
-
-write(
-    "plan.csv",
-    ["stratum", "districts_drawn", "district", "sites_drawn"],
-    [(d[0], DISTRICTS_DRAWN, name(d), SITES_DRAWN) for d in districts],
-)
-write(
-    "sites.csv",
-    ["site", "district"],
-    [(name((*d, n)), name(d)) for d in districts for n in range(size[d])],
-)
+write_frame(DISTRICTS_DRAWN, dict.fromkeys(districts, SITES_DRAWN), size)
 
 # The more strata a household uses, the more pairs aren't independent.
 for far in [0.1, 1]:
@@ -139,10 +113,10 @@ for far in [0.1, 1]:
         [(h, name(site), *map(households[h][1].get, LIVESTOCK)) for h, site in enumerate(sites)],
     )
 
-    rows = run("--errors")
-    assert [row[:3] for row in rows] == run()
+    rows = totals("--errors")
+    assert [row[:3] for row in rows] == totals()
     assert [row for row in rows if row[0] in CHECKED] == list(expected_errors(households)), rows
 
     campers = [each for each in households if any(camp[0] == 7 for camp in each[0])]
-    rows = run("--errors", "--stratum=7")
+    rows = totals("--errors", "--stratum=7")
     assert [row for row in rows if row[0] in CHECKED] == list(expected_errors(campers)), rows

@@ -4,18 +4,15 @@
 The chances are checked by another method than the program's: a sum over each set of the
 household's districts that might be drawn. An argument sets the number of households.
 """
-import csv
-import io
-import os
 import random
-import subprocess
 import sys
-import time
 from collections import Counter
 from decimal import Decimal, getcontext
 from fractions import Fraction
 from itertools import combinations
 from math import comb, prod
+
+from common import name, run, write, write_frame
 
 HOUSEHOLDS = int(sys.argv[1]) if len(sys.argv) > 1 else 20_000
 STRATA, DISTRICTS, DISTRICTS_DRAWN = 21, 16, 6
@@ -62,43 +59,13 @@ def chance(camps):
     return 1 - miss
 
 
-def name(place):
-    return "-".join(map(str, place))
-
-
-def write(path, header, rows):
-    with open(path, "w", newline="") as file:
-        csv.writer(file).writerows([header, *rows])
-
-
-def run(table, *options, exit_code=0, warnings=None):
-    files = [f"--{each}={each}.csv" for each in ["plan", "sites", "camps", "interviews"]]
-    start = time.monotonic()
-    command = [os.environ["PROGRAM"], *files, *options, "--csv", table]
-    result = subprocess.run(command, capture_output=True, text=True)
-    assert result.returncode == exit_code, (result.returncode, result.stderr[:500])
-    if warnings:
-        assert result.stderr == f"survey-weights: {'; '.join(warnings)}\n", result.stderr[-500:]
-    print(table, *options, f"took {time.monotonic() - start:.1f} s")
-    return list(csv.DictReader(io.StringIO(result.stdout)))
-
-
 camps = [camps_around(rng.choice(sample)) for _ in range(HOUSEHOLDS)]
 herds = [[rng.randrange(900) for _ in LIVESTOCK] for _ in camps]
 sampled = set(sample)
 interviews = [(h, site) for h, sites in enumerate(camps) for site in sites if site in sampled]
 rng.shuffle(interviews)
 
-write(
-    "plan.csv",
-    ["stratum", "districts_drawn", "district", "sites_drawn"],
-    [(d[0], DISTRICTS_DRAWN, name(d), drawn[d]) for d in districts],
-)
-write(
-    "sites.csv",
-    ["site", "district"],
-    [(name((*d, n)), name(d)) for d in districts for n in range(size[d])],
-)
+write_frame(DISTRICTS_DRAWN, drawn, size)
 write("camps.csv", ["household", "site"], [(h, name(s)) for h, c in enumerate(camps) for s in c])
 write(
     "interviews.csv",
