@@ -1,31 +1,15 @@
-// These tests run the real main on a simulated machine, with the files in example/.
+// These tests run the real main on a simulated machine, with the files in example/. So do those in
+// command/, which has a file for each subject.
 import random
 import server/scenarios { CommandResult, run_command, start_command, write_file }
-
-const plan: [u8] = embed "../example/plan.csv"
-const sites: [u8] = embed "../example/sites.csv"
-const camps: [u8] = embed "../example/camps.csv"
-const interviews: [u8] = embed "../example/interviews.csv"
-const inputs = "--plan plan --sites sites --camps camps --interviews interviews"
-const one_flagged = "1 interview flagged and given no weight"
-const no_interview = "strata with no interview"
-const never_drawn = "the plan never draws some sites"
-const weights_header = "household,site,status,chance,weight,chance_decimal,weight_decimal,note"
-
-const sound_camps =
-  "household,site\nBat,T1\nBat,T2\nDorj,T2\nTuya,C1\nTuya,T3\nSaran,O1\nSaran,K2\n"
-
-const sound_interviews = """
-  household,site,sheep,goats
-  Bat,T1,210,90
-  Bat,T2,210,90
-  Dorj,T2,80,45
-  Tuya,C1,150,120
-  Saran,O1,300,60
-
-  """
-
-const sound_drawn = "site\nT1\nT2\nC1\nO1\n"
+import ./command/expected {
+  errors_header, joined, never_drawn, no_interview, one_flagged, refusal, row_each, sound_totals,
+  too_high, warned, warning_from, weights_header,
+}
+import ./command/surveys {
+  camps, inputs, interviews, plan, sites, sound_camps, sound_drawn, sound_interviews,
+  write_arkhangai, write_paired_draws, write_sound_survey, write_survey,
+}
 
 fn with_example(scene: fn()) {
   scenarios.run(
@@ -66,12 +50,6 @@ test "the example's totals, as CSV" with scenarios {
   })
 }
 
-// Leaves Zavkhan out of the plan and the sites, so that it needs no interview.
-fn write_arkhangai() {
-  write_file("plan", plan.cut_bytes("Zavkhan").0)
-  write_file("sites", sites.cut_bytes("O1").0)
-}
-
 test "a survey with nothing amiss prints both tables, and exits with 0" with scenarios {
   stdout = """
     household  site  status   chance  weight  chance_decimal  weight_decimal  note
@@ -106,22 +84,6 @@ test "an unlisted camp, and herds that differ, are pointed out" with scenarios {
     write_file("interviews", "household,site,sheep\nBat,T1,10\nBat,T2,11\n")
     expect run_command("{inputs} --csv weights") == warned(stdout, warning)
   })
-}
-
-fn warned(stdout: Str, message: Str) -> CommandResult {
-  CommandResult { exit_code: 1, stdout, stderr: "survey-weights: {message}\n" }
-}
-
-// Runs a command that has to end with warnings, and returns them.
-fn warning_from(arguments: Str) -> Text {
-  run = run_command(arguments)
-  warning = run.stderr.trim_prefix("survey-weights: ").trim_suffix("\n")
-  expect run == warned(run.stdout, warning)
-  warning
-}
-
-fn refusal(message: Str) -> CommandResult {
-  CommandResult { exit_code: 2, stderr: "survey-weights: {message}\n" }
 }
 
 test "input that can't be used gives no results" with scenarios {
@@ -206,12 +168,6 @@ test "a name is the same whether its й is stored as one character or two" with 
     for file in ["camps", "interviews"] { write_file(file, "household,site\n{one},T1\n{two},T2\n") }
     expect run_command("{inputs} --csv weights") == CommandResult { stdout }
   })
-}
-
-// Writes the example's camps and interviews without Bold, so that nothing is amiss.
-fn write_sound_survey() {
-  write_file("camps", sound_camps)
-  write_file("interviews", sound_interviews)
 }
 
 test "a household that's typed in two cases counts twice, with a warning" with scenarios {
@@ -372,21 +328,6 @@ test "the drawn sites are read like the other files" with scenarios {
   })
 }
 
-const errors_header = "total,sampled,weighted,variance,standard_error,cv_percent,low_95,high_95"
-
-// Writes the four files from their rows, which are separated by spaces. The interviews' first row
-// has their headings.
-fn write_survey(plan_rows: Str, site_rows: Str, camp_rows: Str, interview_rows: Str) {
-  for (file, rows) in [
-    ("plan", "stratum,districts_drawn,district,sites_drawn {plan_rows}"),
-    ("sites", "site,district {site_rows}"),
-    ("camps", "household,site {camp_rows}"),
-    ("interviews", "{interview_rows}"),
-  ] {
-    write_file(file, rows.replace(" ", "\n"))
-  }
-}
-
 // Writes a survey that draws `drawn` of the `size` sites of a single district.
 fn write_tariat(drawn: Int, size: Size, camp_rows: Str, interview_rows: Str) {
   site_rows = List.filled_by(size, at => "T{at + 1},Tariat").join(" ")
@@ -416,25 +357,6 @@ test "--errors adds five columns to the totals" with scenarios {
 // These households share camps, districts and strata.
 const mingled_camps =
   "Bat,T1 Bat,T2 Dorj,T2 Tuya,C1 Tuya,T3 Saran,O1 Saran,K2 Naran,I1 Naran,O3 Naran,T2 Oyun,I2"
-
-// Writes a survey of Arkhangai and Zavkhan, and any more places. Those two draw a pair at each
-// stage, so they keep no sites apart.
-fn write_paired_draws(
-  camp_rows: Str,
-  interview_rows: Str,
-  more_plan: Str = "",
-  more_sites: Str = "",
-) {
-  write_survey(
-    "Arkhangai,2,Tariat,2 Arkhangai,2,Chuluut,2 Arkhangai,2,Khangai,2 "
-      + "Zavkhan,2,Otgon,2 Zavkhan,2,Ider,2 Zavkhan,2,Tes,2 {more_plan}",
-    "T1,Tariat T2,Tariat T3,Tariat T4,Tariat C1,Chuluut C2,Chuluut C3,Chuluut "
-      + "K1,Khangai K2,Khangai K3,Khangai O1,Otgon O2,Otgon O3,Otgon O4,Otgon "
-      + "I1,Ider I2,Ider I3,Ider E1,Tes E2,Tes {more_sites}",
-    camp_rows,
-    interview_rows,
-  )
-}
 
 test "the errors are aligned right in the plain table" with scenarios {
   stdout = """
@@ -570,8 +492,6 @@ test "if nobody is counted, every variance is 0" with scenarios {
     expect run_command("{inputs} --errors --csv totals") == warned(stdout, one_flagged)
   })
 }
-
-const too_high = "errors may be too high, since some sites are never drawn together"
 
 test "a plan that keeps sites apart gets a warning, unless no errors are printed" with scenarios {
   totals = """
@@ -781,11 +701,6 @@ test "a negative variance is the stratum's, but sites that are kept apart may be
   })
 }
 
-const sound_totals =
-  "total,sampled,weighted\nhouseholds,4,9.05\nsheep,740,1593.00\ngoats,315,672.00\n"
-
-const row_each = "camps need a row each, but other columns have sites"
-
 test "camps in other columns, headed or not, add nothing but a warning" with scenarios {
   stdout = "total,sampled,weighted\nhouseholds,4,16.50\nsheep,740,3345.00\ngoats,315,1305.00\n"
   with_example(() => {
@@ -970,8 +885,6 @@ test "the first ten places that are never drawn are named, strata first" with sc
     expect warning_from(inputs) == "{never_drawn}: stratum Z, {first_nine}{ending}"
   })
 }
-
-const joined = "quotes join several lines into one row"
 
 test "a harmless note doesn't hide later ditto marks" with scenarios {
   stdout = "total,sampled,weighted\nhouseholds,4,12.80\nsheep,740,2718.00\ngoats,315,897.00\n"
