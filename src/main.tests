@@ -1,6 +1,5 @@
 // These tests run the real main on a simulated machine, with the files in example/. So do those in
 // command/, which has a file for each subject.
-import random
 import server/scenarios { CommandResult, run_command, start_command, write_file }
 import ./command/expected {
   errors_header, joined, never_drawn, no_interview, one_flagged, refusal, row_each, sound_totals,
@@ -11,7 +10,7 @@ import ./command/surveys {
   write_arkhangai, write_paired_draws, write_sound_survey, write_survey,
 }
 
-fn with_example(scene: fn()) {
+pub fn with_example(scene: fn()) {
   scenarios.run(
     main,
     autostart: false,
@@ -86,17 +85,6 @@ test "an unlisted camp, and herds that differ, are pointed out" with scenarios {
   })
 }
 
-test "input that can't be used gives no results" with scenarios {
-  with_example(() => {
-    expect run_command("--plan plan").exit_code == 2
-    expect run_command("{inputs} --plan plan").exit_code == 2
-    expect run_command(inputs.replace("--camps camps", "--camps gone"))
-      == refusal("gone: no such file or folder")
-    write_file("interviews", "household,site,sheep\nBat,T1,10\nDorj,T2,\n")
-    expect run_command(inputs) == refusal("interviews:3: sheep is blank")
-  })
-}
-
 test "output that's lost is reported" with scenarios {
   with_example(() => {
     process = start_command(inputs)
@@ -155,21 +143,6 @@ test "only the first ten households with no interview are named" with scenarios 
   })
 }
 
-test "a name is the same whether its й is stored as one character or two" with scenarios {
-  (one, two) = ("Са\u{439}н", "Са\u{438}\u{306}н")
-  stdout = """
-    {weights_header}
-    {one},T1,counted,5/9,9/5,0.5555555556,1.800000,
-    {one},T2,repeat,,,,,counted on line 2
-
-    """
-  with_example(() => {
-    write_arkhangai()
-    for file in ["camps", "interviews"] { write_file(file, "household,site\n{one},T1\n{two},T2\n") }
-    expect run_command("{inputs} --csv weights") == CommandResult { stdout }
-  })
-}
-
 test "a household that's typed in two cases counts twice, with a warning" with scenarios {
   (upper, lower) = each(("Bat", "bat"), ("Бат", "бат"))
   stdout = "total,sampled,weighted\nhouseholds,5,13.25\nsheep,950,2475.00\ngoats,405,1050.00\n"
@@ -202,52 +175,6 @@ test "only the first ten names in two cases are given, whatever their kinds" wit
     write_file("plan", plan.replace("Zavkhan,1,Ider", "zavkhan,1,Ider"))
     expect warning_from(inputs)
       == "names differ only in case: {first_nine}, {ending}; " + "{no_interview}: Zavkhan, zavkhan"
-  })
-}
-
-test "a column called households isn't taken for livestock" with scenarios {
-  with_example(() => {
-    write_file("interviews", sound_interviews.replace("goats", each("households", " Households")))
-    expect run_command("{inputs} --csv totals")
-      == refusal("interviews:1: households can't be a kind of livestock")
-  })
-}
-
-test "--livestock names the kinds, in the order of their totals" with scenarios {
-  stdout = "total,sampled,weighted\nhouseholds,4,9.05\ngoats,315,672.00\nsheep,740,1593.00\n"
-  with_example(() => {
-    write_sound_survey()
-    write_file(
-      "interviews",
-      """
-        household,site,date,sheep,households,goats,year
-        Bat,T1,2026-07-01,210,1,90,2026
-        Bat,T2,2027-01-04,210,2,90,2027
-        Dorj,T2,,80,1,45,2026
-        Tuya,C1,2026-07-09,150,,120,2026
-        Saran,O1,2026-07-12,300,1,60,2026
-        """,
-    )
-    expect run_command("{inputs} --livestock Goats,sheep --csv totals") == CommandResult { stdout }
-  })
-}
-
-test "a repeat is still compared on the kinds that are named" with scenarios {
-  with_example(() => {
-    write_arkhangai()
-    write_file("camps", "household,site\nBat,T1\nBat,T2\n")
-    write_file("interviews", "household,site,sheep,goats\nBat,T1,10,5\nBat,T2,10,6\n")
-    expect run_command("{inputs} --livestock sheep").exit_code == 0
-    expect warning_from("{inputs} --livestock goats")
-      == "1 interview repeated with different livestock"
-  })
-}
-
-test "a wrong --livestock gives no results" with scenarios {
-  with_example(() => {
-    expect run_command("{inputs} --livestock=") == refusal("--livestock: a name is blank")
-    expect run_command("{inputs} --livestock goats,yaks")
-      == refusal("interviews:1: there's no column called yaks")
   })
 }
 
@@ -315,16 +242,6 @@ test "a stratum's drawn districts may fall short only by those that draw no site
     write_file("interviews", sound_interviews.replace("Tuya,C1,150,120\n", ""))
     expect run_command("{inputs} --drawn drawn --csv weights")
       == warned(stdout, "{never_drawn}: district Chuluut")
-  })
-}
-
-test "the drawn sites are read like the other files" with scenarios {
-  with_example(() => {
-    write_sound_survey()
-    expect run_command("{inputs} --drawn drawn") == refusal("drawn: no such file or folder")
-    write_file("drawn", "\u{feff}Note; Site\r\n;\r\n\"by the\nwell\"; T1\r\n;T2\r\n;C1\r\n;O1\r\n")
-    expect run_command("{inputs} --drawn drawn")
-      == warned(run_command(inputs).stdout, "drawn:3: {joined}")
   })
 }
 
@@ -736,109 +653,6 @@ test "only the first ten households that lose a camp are named" with scenarios {
   })
 }
 
-// Returns the file with another separator, and with one more column at the end.
-fn with_column(file: [u8], separator: Str, heading: Str, cell: Str) -> Text {
-  text = file.replace(",", separator).utf8_lossy()
-  lines = text.lines()
-  List
-    .filled_by(lines.size, at => "{lines[at]}{separator}{if at == 0 { heading } else { cell }}\n")
-    .join("")
-}
-
-test "an extra heading may have a needed one after a comma" with scenarios {
-  separator = each(";", "\t", "|")
-  address = "address (province, district, site, season)"
-  with_example(() => {
-    write_file("plan", with_column(plan, separator, address, "x"))
-    write_file("sites", with_column(sites, separator, address, "x"))
-    write_file("camps", with_column(sound_camps, separator, address, "x"))
-    write_file("interviews", with_column(sound_interviews, separator, address, "x"))
-    write_file(
-      "drawn",
-      with_column(sound_drawn, separator, "province, district", "Arkhangai, Tariat"),
-    )
-    expect run_command("{inputs} --drawn drawn --livestock sheep,goats --csv totals")
-      == CommandResult { stdout: sound_totals }
-  })
-}
-
-const unclear = "the separator is unclear, so put each heading in quotes"
-
-test "a file that can be read in two ways is refused until its headings are quoted" with scenarios {
-  rows = "T1;Tariat, T3\nT2;Tariat, T4\nC1;Chuluut, C2\nO1;Otgon, O2\n"
-  with_example(() => {
-    write_sound_survey()
-    write_file("drawn", "site;reserve district, site\n{rows}")
-    expect run_command("{inputs} --drawn drawn --csv totals") == refusal("drawn:1: {unclear}")
-    write_file("drawn", "\"site\";\"reserve district, site\"\n{rows}")
-    expect run_command("{inputs} --drawn drawn --csv totals")
-      == CommandResult { stdout: sound_totals }
-  })
-}
-
-// How an ignored column imitates the columns that are used, if it's split at another separator.
-type Decoy = lacks_a_heading | lacks_a_cell | agrees | disagrees
-
-// Returns the file with a decoy among its columns, all of which are used.
-fn with_decoy(file: [u8], decoy: Decoy, edit rng: random.Rng) -> Text {
-  text = file.utf8_lossy()
-  var rows = text.lines().map(line => line.split(',').map(cell => "{cell}"))
-  var imitation = copy rows
-  (row, column) = (1 + rng.below(rows.size - 1), rng.below(rows[0].size))
-  match decoy {
-    :lacks_a_heading => imitation[0][column] = "other"
-    :lacks_a_cell => _ = imitation[row].remove(column)
-    :agrees => {}
-    :disagrees => imitation[row][column] += "0"
-  }
-
-  // It has headings of the other files too.
-  extras: List<Text> = ["stratum", "district", "site", "household", "season"]
-  ending = extras.filter(heading => not rows[0].has(heading))
-  var separators = [",", ";", "\t", "|"]
-  rng.shuffle(edit separators)
-  place = rng.below(rows[0].size + 1)
-  for at, parts in imitation {
-    rows[at].insert(place, "note{separators[1]}{(parts + ending).join(separators[1])}")
-  }
-
-  rows.map(cells => cells.join(separators[0])).join("\n")
-}
-
-test "whatever an ignored column imitates, a file is read as written unless that's unclear" (
-  seed: u64,
-) with scenarios {
-  var rng = random.new(seed)
-  files: List<(Str, [u8])> = [
-    ("plan", plan),
-    ("sites", sites),
-    ("camps", sound_camps.bytes),
-    ("interviews", sound_interviews.bytes),
-    ("drawn", sound_drawn.bytes),
-  ]
-  (name, contents) = files[rng.below(files.size)]
-  with_example(() => {
-    write_sound_survey()
-    write_file("drawn", sound_drawn)
-    for decoy in Decoy.all {
-      write_file(name, with_decoy(contents, decoy, edit rng))
-      expect run_command("{inputs} --drawn drawn --livestock sheep,goats --csv totals")
-        == if decoy == :disagrees {
-          refusal("{name}:1: {unclear}")
-        } else {
-          CommandResult { stdout: sound_totals }
-        }
-    }
-  })
-}
-
-test "without --livestock, every column of the interviews has to be clear" with scenarios {
-  with_example(() => {
-    write_file("interviews", "household;site;sheep;x,household,site,yaks\nBat;T1;5;6,Bat,T1,7\n")
-    expect run_command(inputs) == refusal("interviews:1: {unclear}")
-  })
-}
-
 test "a stratum with no interview gets a warning, whatever the options" with scenarios {
   stdout = "total,sampled,weighted\nhouseholds,3,6.80\nsheep,440,918.00\ngoats,255,537.00\n"
   with_example(() => {
@@ -1004,54 +818,5 @@ test "a stratum's errors include a household that was met elsewhere, and need no
     write_file("interviews", "household,site\nBat,T1\nBat,T2\nDorj,T2\nTuya,C1\nSaran,O1\n")
     expect run_command("{inputs} --stratum Zavkhan --errors --csv totals")
       == warned(stdout, warning)
-  })
-}
-
-test "the drawn sites may have blank rows, and a name with a comma but no quotes" with scenarios {
-  quoted = `"Otgon, north"`
-  with_example(() => {
-    write_file("sites", sites.replace("O1", quoted))
-    write_file("camps", sound_camps.replace("O1", quoted))
-    write_file("interviews", sound_interviews.replace("O1", quoted))
-    write_file("drawn", "\nSite\nT1\nT2\n\nC1\nOtgon, north\n")
-    expect run_command("{inputs} --drawn drawn --csv totals")
-      == CommandResult { stdout: sound_totals }
-  })
-}
-
-test "a fault in the plan is reported before one in the interviews or in --stratum" with scenarios {
-  with_example(() => {
-    write_file("plan", plan.replace("Khangai,1", "Khangai,3"))
-    write_file("interviews", "household,site,sheep\nBat,T1,210\nBat,T2,210\nDorj,T2,\n")
-    expect run_command("{inputs} --stratum Khovd")
-      == refusal("plan:4: can't draw 3 sites from the 2 listed in Khangai")
-  })
-}
-
-test "a file that can't be split is reported before a column that an earlier one lacks"
-    with scenarios {
-  with_example(() => {
-    write_file("plan", plan.replace("stratum", "province"))
-    expect run_command(inputs) == refusal("plan:1: there's no column called stratum")
-    write_file("camps", "household,site\nBat,\"T1\n")
-    expect run_command(inputs) == refusal("camps:2: a quote isn't closed")
-  })
-}
-
-test "a wrong cell is reported before a column that a later file lacks" with scenarios {
-  with_example(() => {
-    write_file("camps", "family,camp\nBat,T1\n")
-    expect run_command(inputs) == refusal("camps:1: there's no column called household")
-    write_file("sites", sites.replace("T2,", ","))
-    expect run_command(inputs) == refusal("sites:3: site is blank")
-  })
-}
-
-test "a short row is reported on its own line, though commas find the headings too" with scenarios {
-  noted = with_column(sound_camps, ";", "key (year, household, site, season)", "x")
-  with_example(() => {
-    write_file("camps", noted.replace("T3;x", "T3"))
-    expect run_command("{inputs} --csv totals")
-      == refusal("camps:6: a row has a different number of cells than the header")
   })
 }
