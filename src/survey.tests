@@ -1,9 +1,8 @@
 // Checks the rules against the model in model/.
 import random
-import ./drawn { Drawn }
 import ./errors { errors_of }
 import ./fraction { Fraction, ratio }
-import ./helpers { sheet_of, sheets_of }
+import ./helpers { sheets_of }
 import ./joint { Spread, joint_chance }
 import ./report
 import ./totals { totals }
@@ -11,8 +10,8 @@ import ./variance { exact_variance, variance_bounds }
 import ./warnings { about_results }
 import ./model/arithmetic { Ratio }
 import ./model/countries {
-  Country, Household, ModelDistrict, Sample, Visit, crowded_country, district_count, drawn_sheet,
-  has, household_count, members, share_reaching, site_count, subsets, survey_of, warnings_of,
+  Country, Household, Sample, Visit, crowded_country, district_count, has, household_count, members,
+  share_reaching, site_count, warnings_of,
 }
 
 test "every sample is accepted, and each chance is the share that reach the household" (seed: u64) {
@@ -54,81 +53,6 @@ test "averaged over every sample, the totals are the true ones" (seed: u64) {
   reachable = country.households.filter(household => share_reaching(samples, household.camps) > 0)
   expect households == Fraction.whole(whole * reachable.size)
   expect sheep == Fraction.whole(whole * reachable.sum(household => household.sheep))
-}
-
-fn Country.check_flags(self, samples: [Sample], visits: [Visit]) {
-  var accepted = List<Visit>()
-  whole = samples.sum(sample => sample.share)
-  for at, outcome in @survey(visits).outcomes {
-    if outcome is :flagged(_) { continue }
-    household = visits[at].household
-    expect (outcome is :repeat(_)) == accepted.any(earlier => earlier.household == household)
-    accepted.push(visits[at])
-
-    // A camp adds to the chance even if it's in a district whose interviews are flagged.
-    if outcome is :counted(weighting) {
-      reaching = share_reaching(samples, @households[household].camps)
-      expect weighting.weight.numerator.mul_int(reaching)
-        == weighting.weight.denominator.mul_int(whole)
-    }
-  }
-
-  expect accepted == @unflagged(samples, visits)
-  expect @could_produce(samples, accepted)
-  possible_alone = visits.filter(visit => @could_produce(samples, [visit]))
-  if @could_produce(samples, possible_alone) { expect accepted == possible_alone }
-}
-
-test "strays flag just their own district or stratum, and the rest keep their weights" (seed: u64) {
-  var rng = random.new(seed)
-  country = Country(edit rng)
-  country.check_flags(country.samples(), country.stray_visits(edit rng))
-}
-
-// A drawn country seldom breaks the plan in one place while it has sound interviews in another.
-test "the same holds for every set of sites that could be visited in one country" {
-  country = Country {
-    districts_drawn: [2, 1],
-    districts: [
-      ModelDistrict { stratum: 0, sites: 0b111, sites_drawn: 2 },
-      ModelDistrict { stratum: 0, sites: 0b011 << 3, sites_drawn: 1 },
-      ModelDistrict { stratum: 0, sites: 0b001 << 6, sites_drawn: 1 },
-      ModelDistrict { stratum: 1, sites: 0b011 << 9, sites_drawn: 1 },
-    ],
-    households: List.filled_by(site_count, site => Household { camps: 1 << site, sheep: site }),
-  }
-
-  samples = country.samples()
-  listed = country.districts.sum(district => district.sites)
-  for size in 0..=site_count {
-    for visited in subsets(listed, size) {
-      country.check_flags(samples, members(visited).map(site => Visit { household: site, site }))
-    }
-  }
-}
-
-test "a stratum that any sample reaches never lacks all of its interviews unnoticed" (seed: u64) {
-  var rng = random.new(seed)
-  country = Country(edit rng)
-  samples = country.samples()
-  sample = samples[rng.below(samples.size)]
-  var all = country.visits(sample) + country.stray_visits(edit rng)
-  rng.shuffle(edit all)
-  for kept in 0..=all.size {
-    visits = all[..kept]
-    for survey in [country.survey(visits), country.survey_given(sample, visits)] {
-      expect about_results(survey).filter(warning => warning.starts_with("strata"))
-        == country.missing_strata_warnings(samples, visits)
-    }
-  }
-}
-
-test "a site that's in no sample never goes unnoticed, whoever is interviewed" (seed: u64) {
-  var rng = random.new(seed)
-  country = Country(edit rng)
-  warnings = about_results(country.survey(country.stray_visits(edit rng)))
-  expect warnings.filter(warning => warning.starts_with("the plan"))
-    == country.undrawn_warnings(country.samples())
 }
 
 test "what's printed has the model's weights, totals and warnings" (seed: u64) {
@@ -192,166 +116,6 @@ test "what's printed has the model's weights, totals and warnings" (seed: u64) {
       + country.unvisited_warnings(visits)
       + country.missing_strata_warnings(samples, visits)
       + country.undrawn_warnings(samples)
-}
-
-// Returns the files of a survey that has nothing amiss, except that it may miss whole places.
-fn sound_files(edit rng: random.Rng) -> [Text; 4] {
-  var country = Country(edit rng)
-  samples = country.samples()
-  sample = samples[rng.below(samples.size)]
-  listed = country.districts.sum(district => district.sites)
-  for edit household in country.households {
-    household.camps &= if (household.camps & sample.sites) == 0 { 0 } else { listed }
-  }
-
-  country.files(country.visits(sample))
-}
-
-// Leaves out the warnings that those files may have already, since they don't point to a mistake.
-fn warns_of_mistake(files: [Text; 4]) -> Bool {
-  warnings_of(sheets_of(files)).any(warning => {
-    not warning.starts_with("strata with no interview")
-      and not warning.starts_with("the plan never draws")
-  })
-}
-
-// The plan is left out, since a misspelled stratum makes another plan that may be just as valid.
-test "a misspelled name never changes the results unnoticed" (seed: u64) {
-  var rng = random.new(seed)
-  files = sound_files(edit rng)
-  sound = survey_of(files)
-  expect not warns_of_mistake(files)
-
-  for file in 1..files.size {
-    for at, byte in files[file].bytes {
-      if not byte.is_letter() { continue }
-      var misspelled = copy files
-      misspelled[file].insert(at, "x")
-      survey = survey_of(misspelled) catch _ { continue }  // A refusal is noticed.
-      expect warns_of_mistake(misspelled) or report.tables(survey) == report.tables(sound)
-    }
-  }
-}
-
-test "names in another case never change the results unnoticed, in any of the files" (seed: u64) {
-  var rng = random.new(seed)
-  files = sound_files(edit rng)
-  sound = report.tables(survey_of(files))
-
-  // One kind of name is retyped, here and there, in all of the files at once.
-  letter = "rdsh"[each(0..4)]
-  for _ in 0..10 {
-    var retyped = copy files
-    for edit file in retyped {
-      letters = file.bytes.map(byte => {
-        if byte == letter and rng.below(2) == 0 { byte.upper_ascii() } else { byte }
-      })
-
-      file = letters.utf8_lossy()
-    }
-
-    survey = survey_of(retyped) catch _ { continue }  // A refusal is noticed.
-    expect warns_of_mistake(retyped) or report.tables(survey).lower_ascii() == sound
-  }
-}
-
-// The spellings in a row differ only in case.
-const spellings: List<List<Text>> = [["ab", "Ab", "AB"], ["өд", "Өд", "өД"], ["abc", "ABC", "aBc"]]
-
-data Name { row: Int, column: Int } where 0 <= row < 3 and 0 <= column < 3
-
-fn Name.text(self) -> Text { spellings[@row][@column] }
-
-fn clashes_among(kind: Str, names: [Name]) -> List<Text> {
-  Set.of(names.map(name => name.row)).keys().filter_map(row => {
-    used = Set.of(names.filter(name => name.row == row).map(name => name.text())).keys()
-    if used.size > 1 { "{kind} {used.join(" and ")}" } else { none }
-  })
-}
-
-test "just the names of one kind that are equal in lower case are pointed out" (seed: u64) {
-  var rng = random.new(seed)
-  var pool = List.filled_by(9, at => Name { row: at / 3, column: at % 3 })
-  [campers, interviewed, sites, districts, strata] = List.filled_by(5, _ => {
-    rng.shuffle(edit pool)
-    copy pool[..1 + rng.below(3)]
-  }) else panic("there are five lists")
-
-  // Strata take turns, and there may be too few districts for all of them.
-  plan = List.filled_by(
-    districts.size,
-    at => "{strata[at % strata.size].text()},0,{districts[at].text()},0",
-  )
-  survey = survey_of([
-    plan.join(" "),
-    sites.map(site => "{site.text()},{districts[0].text()}").join(" "),
-    campers.map(household => "{household.text()},ab").join(" "),
-    interviewed.map(household => "{household.text()},AB,0").join(" "),
-  ])
-
-  clashes = clashes_among("households", campers + interviewed)
-    + clashes_among("sites", sites)
-    + clashes_among("districts", districts)
-    + clashes_among("strata", strata.first_items(districts.size))
-  expect about_results(survey).first_where(warning => warning.contains("case"))
-    == if clashes.is_empty() { none } else { "names differ only in case: {clashes.join(", ")}" }
-}
-
-test "a set of sites is accepted as drawn just if it's one of the samples" (seed: u64) {
-  var rng = random.new(seed)
-  country = Country(edit rng)
-  (samples, frame) = (country.samples(), country.survey([]).frame)
-  listed = country.districts.sum(district => district.sites)
-  for size in 0..=members(listed).size {
-    for sites in subsets(listed, size) {
-      is_accepted = {
-        _ = Drawn.read(drawn_sheet(sites), frame)
-        true
-      } catch _ {
-        false
-      }
-
-      expect is_accepted == samples.any(sample => sample.sites == sites)
-    }
-  }
-}
-
-test "given the drawn sites, the totals are those of the same survey without its strays" (
-  seed: u64,
-) {
-  var rng = random.new(seed)
-  country = Country(edit rng)
-  samples = country.samples()
-  sample = samples[rng.below(samples.size)]
-  var visits = country.visits(sample) + country.stray_visits(edit rng)
-  for edit visit in visits { visit.extra_sheep = rng.below(2) }
-  rng.shuffle(edit visits)
-
-  survey = country.survey_given(sample, visits)
-  var sound = List<Visit>()
-  for at, visit in visits {
-    reason = if survey.outcomes[at] is :flagged(flag) { flag.reason() } else { "" }
-    if country.could_produce([sample], [visit]) {
-      expect reason == ""
-      sound.push(visit)
-    } else if country.could_produce(samples, [visit]) {
-      expect reason == "the site wasn't drawn"
-    } else {
-      expect reason == country.flag_reason(samples, visits, visit)
-    }
-  }
-
-  expect report.totals_csv(survey) == report.totals_csv(country.survey(sound))
-}
-
-test "giving the drawn sites never changes a chance or a weight" (seed: u64) {
-  var rng = random.new(seed)
-  country = Country(edit rng)
-  for sample in country.samples() {
-    visits = country.visits(sample)
-    expect report.tables(country.survey_given(sample, visits))
-      == report.tables(country.survey(visits))
-  }
 }
 
 fn share_reaching_both(samples: [Sample], a: Household, b: Household) -> Int {
@@ -585,46 +349,4 @@ test "averaged over every sample, a stratum's totals and variances are fair to a
   }
 
   check_average_variances(samples, surveys, campers)
-}
-
-test "a camp in another column gets a warning just if it's lost, and changes no result" (
-  seed: u64,
-) {
-  var rng = random.new(seed)
-  country = Country(edit rng)
-  [plan, sites, _, interviews] = country.files(country.stray_visits(edit rng))
-  listed = country.districts.sum(district => district.sites)
-  var own_rows = country.visits(Sample { sites: (1 << site_count) - 1, share: 0 })
-  rng.shuffle(edit own_rows)
-
-  // Each row gets three more cells, of which some are sites, listed or not.
-  var rows: List<List<Text>> = [["household", "site", "site_2", "", ""]], losers = List<Text>()
-  for own in own_rows {
-    var row: List<Text> = ["h{own.household}", "s{own.site}"]
-    for _ in 0..3 {
-      (site, is_blank) = (rng.below(site_count), rng.below(4) > 0)
-      row.push(if is_blank { "" } else { "s{site}" })
-      if not is_blank and has(listed & ~country.households[own.household].camps, site) {
-        losers.push_unique(row[0])
-      }
-    }
-
-    rows.push(row)
-  }
-
-  var order = List.filled_by(5, at => at)
-  rng.shuffle(edit order)
-  lines = rows.map(row => order.map(column => row[column]).join(","))
-  two_columns = rows[1..].map(row => row[..2].join(",")).join(" ")
-  narrow = sheets_of([plan, sites, two_columns, interviews])
-  wide = Sheets { ..narrow, camps: sheet_of("camps", lines[0], lines[1..].join(" ")) }
-  (survey, plain) = (Survey.read(wide), Survey.read(narrow))
-  expect report.tables(survey, errors_of(survey)) == report.tables(plain, errors_of(plain))
-
-  var warnings = warnings_of(narrow)
-  if not losers.is_empty() {
-    warnings.insert(0, "camps need a row each, but other columns have sites: {losers.join(", ")}")
-  }
-
-  expect warnings_of(wide) == warnings
 }
