@@ -23,11 +23,11 @@ const usual_bits = 256
 // the same errors, its exact value does too, and that's only needed at or very near a tie or 0.
 pub fn errors_of(survey: Survey, bits: Size = usual_bits) -> List<Errors> {
   all = totals(survey)
-  bounds = variance_bounds(survey, bits)
+  bounds = variance_bounds(survey, all, bits)
   List.filled_by(all.size, at => {
     errors = Errors(all[at], bounds[at].lowest())
     if errors == Errors(all[at], bounds[at].highest()) { return errors }
-    Errors(all[at], exact_variance(survey, at))
+    Errors(all[at], exact_variance(survey, all[at]))
   })
 }
 

@@ -7,6 +7,7 @@ import big { Integer }
 import ./fraction { Fraction }
 import ./joint { Spread, joint_chance }
 import ./survey { Survey }
+import ./totals { Total }
 
 // A number for each of the totals whose variances are wanted.
 type Amounts = List<Integer>
@@ -28,17 +29,14 @@ pub type Pairs {
   district_by_site: Map<Text, Text> = Map(),
 }
 
-// `totals` are positions in the list of totals, which starts with the number of households.
-pub fn Pairs.new(survey: Survey, totals: [Size]) -> Pairs {
+// Pairs the households that add anything to these totals of the survey.
+pub fn Pairs.new(survey: Survey, totals: [Total]) -> Pairs {
   var pairs = Pairs {}
   var party_by_sites = Map<List<Text>, Size>(), group_by_districts = Map<List<Text>, Size>()
   nothing = totals.map(_ => Integer.from_int(0))
   for at, interview in survey.interviews.all {
-    if survey.outcomes[at] is not :counted(_) or not survey.covers(interview.household) { continue }
-    amounts =
-      totals.map(total => Integer.from_int(if total == 0 { 1 } else { interview.herd[total - 1] }))
-    if amounts == nothing { continue }
-
+    if totals.all(total => total.amounts[at] == 0) { continue }
+    amounts = totals.map(total => Integer.from_int(total.amounts[at]))
     sites = survey.camps.listed(interview.household, survey.frame).sorted()
     districts = sites.map(site => survey.frame.district_by_site[site])
     for camp, site in sites { pairs.district_by_site[site] = districts[camp] }

@@ -3,64 +3,52 @@ part proofs/totals
 
 import big { Integer }
 import ./fraction { Fraction }
-import ./interviews { Interview }
 import ./survey { Survey }
 import ./weights { Outcome }
 
-// `sampled` is the plain total of the counted households, and `estimate` is the weighted one.
-pub data Total { quantity: Text, sampled: Integer, estimate: Fraction }
+// `amounts` has what each interview adds, which is 0 unless it's counted and the totals are about
+// its household. `sampled` is their plain sum, and `estimate` is the weighted one.
+pub data Total { quantity: Text, amounts: List<Size>, sampled: Integer, estimate: Fraction }
 
 // Returns the number of households, and then the total of each kind of livestock.
 pub fn totals(survey: Survey) -> List<Total> {
   claim result.size == survey.interviews.livestock.names.size + 1
-  claim result[0].is_of(
-    "households",
-    survey.outcomes,
-    survey.interviews.all.map(each => Size(if survey.covers(each.household) { 1 } else { 0 })),
-  )
-
+  claim result[0].is_of("households", survey, survey.interviews.all.map(_ => Size(1)))
   claim every kind, name in survey.interviews.livestock.names {
-    result[kind + 1].is_of(
-      name,
-      survey.outcomes,
-      survey.interviews.all.map(each => if survey.covers(each.household) {
-        each.herd[kind]
-      } else {
-        0
-      }),
-    )
+    result[kind + 1].is_of(name, survey, survey.interviews.all.map(each => each.herd[kind]))
   }
 
   // No total can be mistaken for another.
   claim result.all_distinct(each => each.quantity)
 
-  var all: List<Total> = [total("households", survey.outcomes, covered_amounts(survey, _ => 1))]
+  interviews = survey.interviews.all
+  var all: List<Total> = [Total("households", survey, interviews.map(_ => Size(1)))]
   for kind, name in survey.interviews.livestock.names {
-    all.push(
-      total(name, survey.outcomes, covered_amounts(survey, interview => interview.herd[kind]))
-    )
+    all.push(Total(name, survey, interviews.map(interview => interview.herd[kind])))
   }
 
   all
 }
 
-// Returns each interview's amount, or 0 if the totals aren't about its household.
-fn covered_amounts(survey: Survey, amount: fn(Interview) -> Size) -> List<Size> {
-  survey.interviews.all.map(each => if survey.covers(each.household) { amount(each) } else { 0 })
-}
+// `reported` has how much of the quantity each interview found.
+fn Total.new(quantity: Str, survey: Survey, reported: [Size]) -> Total {
+  require reported.size == survey.interviews.all.size
+  claim result.is_of(quantity, survey, reported)
 
-fn total(quantity: Str, outcomes: [Outcome], amounts: [Size]) -> Total {
-  require amounts.size == outcomes.size
-  claim result.is_of(quantity, outcomes, amounts)
+  amounts = List<Size>.filled_by(reported.size, at => {
+    household = survey.interviews.all[at].household
+    if survey.outcomes[at] is :counted(_) and survey.covers(household) { reported[at] } else { 0 }
+  })
 
   var sampled = Integer.from_int(0)
-  for at, outcome in outcomes {
-    invariant sampled.value() == counted_sum(outcomes[..at], amounts[..at])
+  for at, amount in amounts {
+    invariant sampled.value() == counted_sum(survey.outcomes[..at], amounts[..at])
 
-    if outcome is :counted(_) { sampled = sampled.add_int(amounts[at]) }
+    sampled = sampled.add_int(amount)
   }
 
-  Total { quantity, sampled, estimate: weighted_sum(outcomes, amounts) }
+  estimate = weighted_sum(survey.outcomes, amounts)
+  Total { quantity, amounts, sampled, estimate }
 }
 
 // Adds up each counted interview's amount times its weight.
@@ -83,13 +71,22 @@ fn weighted_sum(outcomes: [Outcome], amounts: [Size]) -> Fraction {
   weighting.weight.times(Fraction.whole(amounts[0]))
 }
 
-// Whether this has the name, and the plain and weighted sums of the counted interviews' amounts.
-spec fn Total.is_of(self, quantity: Str, outcomes: [Outcome], amounts: [Size]) -> Bool {
+// Whether this has the name, what was `reported` at just the counted interviews of the households
+// that the survey covers, and the plain and weighted sums of that.
+spec fn Total.is_of(self, quantity: Str, survey: Survey, reported: [Size]) -> Bool {
   opaque
-  amounts.size == outcomes.size
-    and @quantity == quantity
-    and @sampled.value() == counted_sum(outcomes, amounts)
-    and @estimate.equals(sum_top(outcomes, amounts), sum_bottom(outcomes))
+  outcomes = survey.outcomes
+  @quantity == quantity
+    and reported.size == outcomes.size
+    and @amounts.size == outcomes.size
+    and every at, interview in survey.interviews.all {
+      @amounts[at] == match outcomes[at] {
+        :counted(_) if survey.covers(interview.household) => reported[at]
+        else => 0
+      }
+    }
+    and @sampled.value() == counted_sum(outcomes, @amounts)
+    and @estimate.equals(sum_top(outcomes, @amounts), sum_bottom(outcomes))
 }
 
 spec fn counted_sum(outcomes: [Outcome], amounts: [Size]) -> Int {

@@ -3,6 +3,7 @@ import big { Integer }
 import ./fraction { Fraction }
 import ./pairs { Pairs }
 import ./survey { Survey }
+import ./totals { Total }
 
 // A number is somewhere from `low` to `low + width`, in units of 1 / `scale`.
 pub type Bounds { low: Integer, width: Integer, scale: Integer }
@@ -12,17 +13,16 @@ pub fn Bounds.lowest(self) -> Fraction { Fraction(@low, @scale) }
 pub fn Bounds.highest(self) -> Fraction { Fraction(@low.add(@width), @scale) }
 
 // Returns bounds on each total's variance, by rounding every factor down to `bits` binary places.
-pub fn variance_bounds(survey: Survey, bits: Size) -> List<Bounds> {
-  count = survey.interviews.livestock.names.size + 1
-  pairs = Pairs(survey, List.filled_by(count, total => Size(total)))
+pub fn variance_bounds(survey: Survey, totals: [Total], bits: Size) -> List<Bounds> {
+  pairs = Pairs(survey, totals)
   (zero, scale) = (Integer.from_int(0), Integer.from_int(1).shl(bits))
-  var all = List.filled(count, Bounds { low: zero, width: zero, scale })
+  var all = List.filled(totals.size, Bounds { low: zero, width: zero, scale })
   for group in 0..pairs.group_count() {
     for term in pairs.terms(group) {
       units = term.factor.numerator.mul(scale).div_rem_floor(term.factor.denominator)
         else panic("a denominator isn't 0")
-      for total, product in term.products {
-        edit bounds = all[total]
+      for at, product in term.products {
+        edit bounds = all[at]
         bounds.low = bounds.low.add(units.quotient.mul(product))
         if not units.remainder.is_zero() { bounds.width = bounds.width.add(product) }
       }
@@ -32,9 +32,8 @@ pub fn variance_bounds(survey: Survey, bits: Size) -> List<Bounds> {
   all
 }
 
-// `total` is a position in the list of totals. For a national survey this is slow, since the common
-// denominator can have millions of digits.
-pub fn exact_variance(survey: Survey, total: Size) -> Fraction {
+// For a national survey this is slow, since the common denominator can have millions of digits.
+pub fn exact_variance(survey: Survey, total: Total) -> Fraction {
   pairs = Pairs(survey, [total])
 
   // Terms with the same denominator are added first, to keep the common one short.

@@ -60,7 +60,7 @@ test "a stratum has the whole survey's rows and warnings, and the sums of its co
 
       expect total.sampled.to_int() == counted.sum(household => household.amount(at))
       expect total.estimate.reduced().exact_text() == weighted.exact()
-      expect exact_variance(province, at).reduced() == variance_by_pairs(samples, counted, at)
+      expect exact_variance(province, total).reduced() == variance_by_pairs(samples, counted, at)
     }
   }
 }

@@ -52,8 +52,9 @@ pub fn check_average_variances(samples: [Sample], surveys: [Survey], reachable: 
     truth = Fraction.whole(reachable.sum(household => household.amount(total)))
     var excess = Fraction.whole(0)
     for at, survey in surveys {
-      error = totals(survey)[total].estimate.minus(truth)
-      difference = exact_variance(survey, total).minus(error.times(error))
+      found = totals(survey)[total]
+      error = found.estimate.minus(truth)
+      difference = exact_variance(survey, found).minus(error.times(error))
       excess = excess.plus(difference.times(ratio(samples[at].share, whole))).reduced()
     }
 
@@ -98,8 +99,8 @@ test "a variance is the sum over each pair of counted households, and no others"
   extras = country.stray_visits(edit rng).map(visit => Visit { ..visit, extra_sheep: 1 })
   survey = country.survey_given(sample, visits + extras)
   counted = country.households.filter(household => (household.camps & sample.sites) != 0)
-  for total in 0..2 {
-    expect exact_variance(survey, total).reduced() == variance_by_pairs(samples, counted, total)
+  for at, total in totals(survey) {
+    expect exact_variance(survey, total).reduced() == variance_by_pairs(samples, counted, at)
   }
 }
 
@@ -121,11 +122,11 @@ test "a variance is within its bounds, and how close they are never changes the 
   country = crowded_country(edit rng)
   samples = country.samples()
   survey = country.survey(country.visits(samples[rng.below(samples.size)]))
-  errors = errors_of(survey)
+  (all, errors) = (totals(survey), errors_of(survey))
   for bits in 0..40 by 3 {
     expect errors_of(survey, bits) == errors
-    for total, bounds in variance_bounds(survey, bits) {
-      exact = exact_variance(survey, total)
+    for at, bounds in variance_bounds(survey, all, bits) {
+      exact = exact_variance(survey, all[at])
       expect exact.minus(bounds.lowest()).numerator.sign() >= 0
       expect bounds.highest().minus(exact).numerator.sign() >= 0
     }
