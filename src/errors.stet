@@ -4,11 +4,14 @@ import ./fraction { Fraction }
 import ./surd { Ratio, Surd, ratio_of, round_surd }
 import ./survey { Survey }
 import ./totals { Total, totals }
-import ./variance { exact_variance, variance_bounds }
+import ./variance { Bounds, exact_variance, variance_bounds }
+
+// A total, with its errors if they were asked for.
+pub data Estimate { total: Total, errors: Errors? = none }
 
 // Each number is in hundredths, and was rounded once from its exact value. There's no margin if the
 // variance is below 0, even if it rounds to 0.
-pub data Errors { quantity: Text, variance: Integer, margin: Margin? }
+pub data Errors { variance: Integer, margin: Margin? }
 pub data Margin { standard_error: Integer, cv_percent: Integer?, low_95: Integer, high_95: Integer }
 
 // A 95% interval reaches 1.96 standard errors to each side.
@@ -17,18 +20,27 @@ const reach_in_hundredths = 196
 // This leaves the bounds very close, even on a variance of the largest counts.
 const usual_bits = 256
 
-// Returns the errors of each total, in the order of the totals. `bits` only affects the speed.
-//
-// Each number moves just one way as the variance grows. So if both of the variance's bounds give
-// the same errors, its exact value does too, and that's only needed at or very near a tie or 0.
-pub fn errors_of(survey: Survey, bits: Size = usual_bits) -> List<Errors> {
+// Returns an estimate for each total, in their order. `bits` only affects the speed.
+pub fn estimates_of(
+  survey: Survey,
+  with_errors: Bool = false,
+  bits: Size = usual_bits,
+) -> List<Estimate> {
   all = totals(survey)
+  if not with_errors { return all.map(total => Estimate { total }) }
+
   bounds = variance_bounds(survey, all, bits)
   List.filled_by(all.size, at => {
-    errors = Errors(all[at], bounds[at].lowest())
-    if errors == Errors(all[at], bounds[at].highest()) { return errors }
-    Errors(all[at], exact_variance(survey, all[at]))
+    Estimate { total: all[at], errors: errors_of(survey, all[at], bounds[at]) }
   })
+}
+
+// Each number moves just one way as the variance grows. So if both of the variance's bounds give
+// the same errors, its exact value does too, and that's only needed at or very near a tie or 0.
+fn errors_of(survey: Survey, total: Total, bounds: Bounds) -> Errors {
+  errors = Errors(total, bounds.lowest())
+  if errors == Errors(total, bounds.highest()) { return errors }
+  Errors(total, exact_variance(survey, total))
 }
 
 fn Errors.new(total: Total, variance: Fraction) -> Errors {
@@ -44,7 +56,6 @@ fn Errors.new(total: Total, variance: Fraction) -> Errors {
 
   hundredths = variance.numerator.mul_int(100).div_rounded(variance.denominator, :half_even)
   Errors {
-    quantity: total.quantity,
     variance: hundredths else panic("a denominator isn't 0"),
     margin: if variance.sign() < 0 { none } else { Margin(total, variance) },
   }

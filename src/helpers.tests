@@ -1,9 +1,12 @@
-// Builds inputs from their rows, which are separated by spaces.
+// Builds inputs from their rows, which are separated by spaces, and prints results.
 import ./camps { Camps }
+import ./errors { estimates_of }
 import ./frame { Frame }
 import ./interviews { Interviews }
+import ./report
 import ./sheet { Columns, Sheet }
-import ./survey { Sheets }
+import ./survey { Sheets, Survey }
+import ./warnings { about_files, about_results }
 
 pub fn sheet_of(file: Str, header: Str, rows: Str) -> Sheet {
   columns = Columns { needed: header.split(',').map(heading => "{heading}") }
@@ -35,4 +38,14 @@ pub fn camps_of(rows: Str) -> Camps { Camps.read(camps_sheet(rows)) }
 
 pub fn interviews_of(header: Str, rows: Str) -> Interviews {
   Interviews.read(sheet_of("interviews", header, rows))
+}
+
+pub fn tables_of(survey: Survey, with_errors: Bool = false) -> Text {
+  report.tables(survey, estimates_of(survey, with_errors))
+}
+
+// Returns all of the warnings that these sheets get without `--errors`.
+pub fn warnings_of(sheets: Sheets) -> List<Text> {
+  survey = Survey.read(sheets)
+  about_files(sheets, survey) + about_results(survey)
 }

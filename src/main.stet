@@ -1,7 +1,7 @@
 import cli
 import io
 import system
-import ./errors { errors_of }
+import ./errors { estimates_of }
 import ./kinds { BadKind, Kinds }
 import ./report
 import ./sheet { BadInput, Columns, Sheet }
@@ -76,17 +76,17 @@ fn main() -> u8 {
     }
   }
 
-  errors = if options.errors and options.csv != :weights { errors_of(survey) } else { none }
+  estimates = if options.csv != :weights { estimates_of(survey, options.errors) } else { [] }
   output = match options.csv {
-    none => report.tables(survey, errors)
+    none => report.tables(survey, estimates)
     some(:weights) => report.weights_csv(survey)
-    some(:totals) => report.totals_csv(survey, errors)
+    some(:totals) => report.totals_csv(estimates)
   }
 
   io.write_stdout(output) catch e {
     return complain(output_lost, "the output is incomplete: {e}")
   }
 
-  all = file_warnings + warnings.about_results(survey, errors)
+  all = file_warnings + warnings.about_results(survey, estimates)
   if all.is_empty() { 0 } else { complain(needs_a_look, all.join("; ")) }
 }

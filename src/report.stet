@@ -2,10 +2,9 @@
 import big { Integer }
 import csv
 import unicode
-import ./errors { Errors }
+import ./errors { Errors, Estimate }
 import ./fraction { Fraction }
 import ./survey { Survey }
-import ./totals { totals }
 import ./warnings { interview_warning }
 
 const chance_places = 10
@@ -16,10 +15,10 @@ const error_headings: List<Text> = ["variance", "standard_error", "cv_percent", 
 // A table's headings, and then its rows.
 type Rows = List<List<Text>>
 
-pub fn tables(survey: Survey, errors: List<Errors>? = none) -> Text {
+pub fn tables(survey: Survey, estimates: [Estimate]) -> Text {
   weights =
     unicode.format_table(weight_rows(survey), [:left, :left, :left, :left, :left, :right, :right])
-  rows = total_rows(survey, errors)
+  rows = total_rows(estimates)
   alignments =
     List<unicode.Align>.filled_by(rows[0].size, at => if at == 0 { :left } else { :right })
   weights + "\n" + unicode.format_table(rows, alignments)
@@ -27,9 +26,7 @@ pub fn tables(survey: Survey, errors: List<Errors>? = none) -> Text {
 
 pub fn weights_csv(survey: Survey) -> Text { to_csv(weight_rows(survey)) }
 
-pub fn totals_csv(survey: Survey, errors: List<Errors>? = none) -> Text {
-  to_csv(total_rows(survey, errors))
-}
+pub fn totals_csv(estimates: [Estimate]) -> Text { to_csv(total_rows(estimates)) }
 
 fn to_csv(rows: Rows) -> Text {
   var writer = csv.Writer.for_programs(',', line_ending: :lf)
@@ -80,18 +77,16 @@ fn note(survey: Survey, at: Size) -> Text {
   }
 }
 
-fn total_rows(survey: Survey, errors: List<Errors>?) -> Rows {
-  var rows: Rows = [["total", "sampled", "weighted"]]
-  for total in totals(survey) {
-    rows.push([total.quantity, "{total.sampled}", total.estimate.to_fixed(total_places)])
-  }
+fn total_rows(estimates: [Estimate]) -> Rows {
+  var headings: List<Text> = ["total", "sampled", "weighted"]
+  if estimates.any(estimate => estimate.errors is not none) { headings.extend(error_headings) }
+  [headings] + estimates.map(estimate => total_row(estimate))
+}
 
-  if errors is some(each_total) {
-    rows[0].extend(error_headings)
-    for at, each in each_total { rows[at + 1].append(error_cells(each)) }
-  }
-
-  rows
+fn total_row(estimate: Estimate) -> List<Text> {
+  total = estimate.total
+  cells: List<Text> = [total.quantity, "{total.sampled}", total.estimate.to_fixed(total_places)]
+  if estimate.errors is some(errors) { cells + error_cells(errors) } else { cells }
 }
 
 fn error_cells(errors: Errors) -> List<Text> {

@@ -1,7 +1,7 @@
 // What the statistician should look into, though the results are complete without it. Every warning
 // is worded here. Those about the files are given before those about the results.
 import unicode
-import ./errors { Errors }
+import ./errors { Estimate }
 import ./frame { Frame }
 import ./gaps { strata_with_no_interview, undrawn_districts, undrawn_strata }
 import ./sheet { Sheet }
@@ -23,8 +23,8 @@ pub fn about_files(sheets: Sheets, survey: Survey) -> List<Text> {
     )
 }
 
-pub fn about_results(survey: Survey, errors: List<Errors>? = none) -> List<Text> {
-  about_survey(survey) + (errors.map(each_total => about_errors(survey.frame, each_total)) else [])
+pub fn about_results(survey: Survey, estimates: [Estimate] = []) -> List<Text> {
+  about_survey(survey) + about_errors(survey.frame, estimates)
 }
 
 // These are about the whole survey, even if a stratum was chosen.
@@ -40,9 +40,15 @@ fn about_survey(survey: Survey) -> List<Text> {
     )
 }
 
-fn about_errors(frame: Frame, errors: [Errors]) -> List<Text> {
+fn about_errors(frame: Frame, estimates: [Estimate]) -> List<Text> {
+  if estimates.all(estimate => estimate.errors is none) { return [] }
+
   var all = List<Text>()
-  negative = errors.filter(each => each.margin is none).map(each => each.quantity)
+  negative = estimates.filter_map(estimate => {
+    errors = try estimate.errors
+    if errors.margin is none { estimate.total.quantity } else { none }
+  })
+
   if not negative.is_empty() { all.push("negative variance: {negative.join(", ")}") }
 
   apart = labeled(single_draw_strata(frame), single_draw_districts(frame))

@@ -4,7 +4,6 @@ import random
 import ../helpers { sheet_of, sheets_of }
 import ../sheet { Sheet }
 import ../survey { Sheets, Survey }
-import ../warnings { about_files, about_results }
 
 const stratum_count = 2
 pub const district_count = 4
@@ -275,10 +274,4 @@ pub fn Country.survey(self, visits: [Visit]) -> Survey { survey_of(@files(visits
 
 pub fn Country.survey_given(self, sample: Sample, visits: [Visit]) -> Survey {
   Survey.read(Sheets { ..sheets_of(@files(visits)), drawn: drawn_sheet(sample.sites) })
-}
-
-// Returns all of the warnings that these sheets get without `--errors`.
-pub fn warnings_of(sheets: Sheets) -> List<Text> {
-  survey = Survey.read(sheets)
-  about_files(sheets, survey) + about_results(survey)
 }

@@ -1,6 +1,8 @@
 // Checks the flags against the model, with and without the drawn sites.
 import random
 import ../drawn { Drawn }
+import ../errors { estimates_of }
+import ../helpers { tables_of }
 import ../report
 import ./countries {
   Country, Household, ModelDistrict, Sample, Visit, drawn_sheet, members, share_reaching,
@@ -102,7 +104,8 @@ test "given the drawn sites, the totals are those of the same survey without its
     }
   }
 
-  expect report.totals_csv(survey) == report.totals_csv(country.survey(sound))
+  expect report.totals_csv(estimates_of(survey))
+    == report.totals_csv(estimates_of(country.survey(sound)))
 }
 
 test "giving the drawn sites never changes a chance or a weight" (seed: u64) {
@@ -110,7 +113,6 @@ test "giving the drawn sites never changes a chance or a weight" (seed: u64) {
   country = Country(edit rng)
   for sample in country.samples() {
     visits = country.visits(sample)
-    expect report.tables(country.survey_given(sample, visits))
-      == report.tables(country.survey(visits))
+    expect tables_of(country.survey_given(sample, visits)) == tables_of(country.survey(visits))
   }
 }

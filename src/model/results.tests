@@ -1,11 +1,12 @@
 // Checks the chances, the totals and what's printed against the model.
 import random
+import ../errors { estimates_of }
 import ../fraction { Fraction }
-import ../helpers { sheets_of }
+import ../helpers { sheets_of, warnings_of }
 import ../report
 import ../totals { totals }
 import ./arithmetic { Ratio }
-import ./countries { Country, Visit, share_reaching, warnings_of }
+import ./countries { Country, Visit, share_reaching }
 
 test "every sample is accepted, and each chance is the share that reach the household" (seed: u64) {
   var rng = random.new(seed)
@@ -98,7 +99,7 @@ test "what's printed has the model's weights, totals and warnings" (seed: u64) {
     }
   }
 
-  expect report.totals_csv(survey) == """
+  expect report.totals_csv(estimates_of(survey)) == """
     total,sampled,weighted
     households,{counted.size},{households.rounded(2)}
     sheep,{counted.sum(visit => country.sheep(visit))},{sheep.rounded(2)}

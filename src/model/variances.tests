@@ -1,9 +1,9 @@
 // Checks the joint chances, the variances and the errors against the model.
 import random
-import ../errors { errors_of }
+import ../errors { estimates_of }
 import ../fraction { Fraction, ratio }
+import ../helpers { tables_of }
 import ../joint { Spread, joint_chance }
-import ../report
 import ../survey { Survey }
 import ../totals { totals }
 import ../variance { exact_variance, variance_bounds }
@@ -122,9 +122,9 @@ test "a variance is within its bounds, and how close they are never changes the 
   country = crowded_country(edit rng)
   samples = country.samples()
   survey = country.survey(country.visits(samples[rng.below(samples.size)]))
-  (all, errors) = (totals(survey), errors_of(survey))
+  (all, estimates) = (totals(survey), estimates_of(survey, with_errors: true))
   for bits in 0..40 by 3 {
-    expect errors_of(survey, bits) == errors
+    expect estimates_of(survey, with_errors: true, bits: bits) == estimates
     for at, bounds in variance_bounds(survey, all, bits) {
       exact = exact_variance(survey, all[at])
       expect exact.minus(bounds.lowest()).numerator.sign() >= 0
@@ -139,7 +139,7 @@ test "errors may be too high just if the plan keeps sites apart, whoever is inte
   var rng = random.new(seed)
   country = Country(edit rng)
   survey = country.survey(country.stray_visits(edit rng))
-  warnings = about_results(survey, errors_of(survey))
+  warnings = about_results(survey, estimates_of(survey, with_errors: true))
   expect warnings.any(warning => warning.starts_with("errors may be too high"))
     == keeps_sites_apart(country.samples())
 }
@@ -152,8 +152,7 @@ test "asking for errors never changes a chance, a weight, a flag or a total" (se
   survey = country.survey(
     country.visits(samples[rng.below(samples.size)]) + copy strays.first_items(rng.below(3))
   )
-  errors = errors_of(survey)
-  (without, with_errors) = (report.tables(survey), report.tables(survey, errors))
+  (without, with_errors) = (tables_of(survey), tables_of(survey, with_errors: true))
   expect with_errors.lines().size == without.lines().size
   for at, line in without.lines() {
     is_total = at > survey.outcomes.size + 1
@@ -162,5 +161,6 @@ test "asking for errors never changes a chance, a weight, a flag or a total" (se
   }
 
   before = about_results(survey)
-  expect about_results(survey, errors).first_items(before.size) == before
+  expect about_results(survey, estimates_of(survey, with_errors: true)).first_items(before.size)
+    == before
 }

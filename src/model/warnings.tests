@@ -1,11 +1,9 @@
 // Checks against the model that gaps and mistakes in the files don't go unnoticed.
 import random
-import ../errors { errors_of }
-import ../helpers { sheet_of, sheets_of }
-import ../report
+import ../helpers { sheet_of, sheets_of, tables_of, warnings_of }
 import ../survey { Sheets, Survey }
 import ../warnings { about_results }
-import ./countries { Country, Sample, has, site_count, survey_of, warnings_of }
+import ./countries { Country, Sample, has, site_count, survey_of }
 
 // Returns the files of a survey that has nothing amiss, except that it may miss whole places.
 fn sound_files(edit rng: random.Rng) -> [Text; 4] {
@@ -74,7 +72,7 @@ test "a camp in another column gets a warning just if it's lost, and changes no 
   narrow = sheets_of([plan, sites, two_columns, interviews])
   wide = Sheets { ..narrow, camps: sheet_of("camps", lines[0], lines[1..].join(" ")) }
   (survey, plain) = (Survey.read(wide), Survey.read(narrow))
-  expect report.tables(survey, errors_of(survey)) == report.tables(plain, errors_of(plain))
+  expect tables_of(survey, with_errors: true) == tables_of(plain, with_errors: true)
 
   var warnings = warnings_of(narrow)
   if not losers.is_empty() {
@@ -97,7 +95,7 @@ test "a misspelled name never changes the results unnoticed" (seed: u64) {
       var misspelled = copy files
       misspelled[file].insert(at, "x")
       survey = survey_of(misspelled) catch _ { continue }  // A refusal is noticed.
-      expect warns_of_mistake(misspelled) or report.tables(survey) == report.tables(sound)
+      expect warns_of_mistake(misspelled) or tables_of(survey) == tables_of(sound)
     }
   }
 }
@@ -105,7 +103,7 @@ test "a misspelled name never changes the results unnoticed" (seed: u64) {
 test "names in another case never change the results unnoticed, in any of the files" (seed: u64) {
   var rng = random.new(seed)
   files = sound_files(edit rng)
-  sound = report.tables(survey_of(files))
+  sound = tables_of(survey_of(files))
 
   // One kind of name is retyped, here and there, in all of the files at once.
   letter = "rdsh"[each(0..4)]
@@ -120,7 +118,7 @@ test "names in another case never change the results unnoticed, in any of the fi
     }
 
     survey = survey_of(retyped) catch _ { continue }  // A refusal is noticed.
-    expect warns_of_mistake(retyped) or report.tables(survey).lower_ascii() == sound
+    expect warns_of_mistake(retyped) or tables_of(survey).lower_ascii() == sound
   }
 }
 
