@@ -1,8 +1,8 @@
 // An input file as rows of cells, with errors that name the file and the line.
+part separators
+
 import csv
 import unicode
-
-const separators: List<csv.Separator> = [',', ';', '|', '\t']
 
 // The headings that a file has to have. Its other columns are ignored, unless it `uses_others`.
 pub data Columns { needed: List<Text>, uses_others: Bool = false }
@@ -22,119 +22,24 @@ pub type Sheet {
   pub readonly joined_row_lines: List<Size>,
 }
 
+// Fails if the file can't be split into cells. A missing heading is left for `column` to refuse,
+// because a fault in splitting any of the files is reported before one in what they say.
 pub fn Sheet.parse(file: Str, text: Str, columns: Columns) -> Sheet {
-  Reading { header, headings, rows, fault } = choose_reading(file, text, columns)
-  error = if has_repeats(headings) {
-    csv.ParseError { line: header.line, kind: :duplicate_column }
-  } else {
-    fault
+  match take choose_reading(text, columns) {
+    :fits(reading) | :lacks_heading(reading) => Sheet(file, reading)
+    :malformed(fault) => fail BadInput { file, line: fault.line, problem: "{fault.kind.message()}" }
+    :unclear(line) => {
+      problem = "the separator is unclear, so put each heading in quotes"
+      fail BadInput { file, line, problem }
+    }
   }
+}
 
-  if error is some(e) {
-    fail BadInput { file, line: e.line, problem: "{e.kind.message()}" }
-  }
-
+fn Sheet.new(file: Str, take reading: Reading) -> Sheet {
+  Reading { header, headings, rows, .. } = take reading
   var joined_row_lines = rows.filter_map(row => if row.spans_lines { row.line } else { none })
   if header.spans_lines { joined_row_lines.insert(0, header.line) }
   Sheet { file, header_line: header.line, headings, rows, joined_row_lines }
-}
-
-// What one separator makes of a file. The rows stop at the first fault.
-data Reading {
-  header: Row = Row { line: 1, cells: [] },
-  headings: List<Text> = [],
-  rows: List<Row> = [],
-  fault: csv.ParseError? = none,
-}
-
-fn Reading.new(text: Str, separator: csv.Separator) -> Reading {
-  var reader = csv.reader(text, separator), reading = Reading {}
-  reading.read_all(edit reader) catch e { reading.fault = e }
-  reading
-}
-
-fn Reading.read_all(edit self, edit reader: csv.Reader) {
-  @header = next_row(edit reader) else return
-  @headings = @header.cells.map(cell => as_heading(cell))
-  while next_row(edit reader) is some(row) {
-    if row.cells.size != @headings.size {
-      fail csv.ParseError { line: row.line, kind: :wrong_cell_count }
-    }
-
-    @rows.push(row)
-  }
-}
-
-fn Reading.fits(self, columns: Columns) -> Bool {
-  @fault is none and columns.needed.all(heading => @headings.has(heading))
-}
-
-fn Reading.agrees_with(self, other: Reading, headings: [Text]) -> Bool {
-  headings.all(heading => @cells_under(heading) == other.cells_under(heading))
-}
-
-fn Reading.cells_under(self, heading: Str) -> List<Text>? {
-  column = try @headings.find_where(each => each == heading)
-  @rows.map(row => row.cells[column])
-}
-
-// An ignored column may hold anything, even the needed headings between other separators. So
-// several readings may fit, and then this fails unless they agree on all that's used.
-fn choose_reading(file: Str, text: Str, columns: Columns) -> Reading {
-  most = separators.map(separator => count_needed(text, separator, columns)).max()
-  var readings = separators
-    .filter(separator => count_needed(text, separator, columns) == most)
-    .map(separator => Reading(text, separator))
-
-  // The file will be refused. Its real fault is likeliest to be where the most rows were split.
-  if not readings.any(reading => reading.fits(columns)) {
-    return remove_best(edit readings, each => each.rows.count(row => row.cells.size > 1))
-  }
-
-  readings.retain(reading => reading.fits(columns))
-
-  // Any separator brings out a lone heading, and the first that doesn't split a name will do.
-  if readings.all(reading => reading.headings.size == 1) { return readings.remove(0) }
-
-  best = remove_best(edit readings, each => (not has_repeats(each.headings), each.headings.size))
-  used = if columns.uses_others { named(best.headings) } else { columns.needed }
-  if not readings.all(other => other.agrees_with(best, used)) {
-    problem = "the separator is unclear, so put each heading in quotes"
-    fail BadInput { file, line: best.header.line, problem }
-  }
-
-  best
-}
-
-// A tie goes to the first.
-fn remove_best<K: Ordered>(edit readings: List<Reading>, rank: fn(Reading) -> K) -> Reading {
-  readings.remove(readings.find_max_by(rank) else panic("there's a reading"))
-}
-
-fn count_needed(text: Str, separator: csv.Separator, columns: Columns) -> Size {
-  var reader = csv.reader(text, separator)
-
-  // With the wrong separator, quotes may seem to be out of place.
-  header = next_row(edit reader) catch _ { return 0 }
-  cells = header?.cells else return 0
-  headings = Set.of(cells.map(cell => as_heading(cell)))
-  columns.needed.count(heading => headings.has(heading))
-}
-
-fn named(headings: [Text]) -> List<Text> { headings.filter(heading => not heading.is_empty()) }
-
-fn has_repeats(headings: [Text]) -> Bool { Set.of(named(headings)).size < named(headings).size }
-
-// Returns the next row that isn't blank. A spreadsheet saves a blank row as a line of separators.
-fn next_row(edit reader: csv.Reader) -> Row? {
-  while reader.next() {
-    cells: List<Text> = reader.row.map(cell => as_cell(cell))
-    if cells.any(cell => not cell.is_empty()) {
-      return Row { line: reader.line, cells, spans_lines: reader.row.any(cell => cell.has('\n')) }
-    }
-  }
-
-  none
 }
 
 // Returns the text as it would be read from a file.
