@@ -6,13 +6,15 @@ import ./counting { count_each }
 import ./frame { Frame }
 import ./sheet { Row, Sheet }
 
+pub const camp_headings: [Text; 2] = ["household", "site"]
+
 pub type Camps { by_household: Map<Text, Set<Text>> }
 
 // A camp may be listed more than once for a household, as when two interviews both report it.
 pub fn Camps.read(camps: Sheet) -> Camps {
   claim if succeeds { result.matches(camps) }
 
-  (household, site) = (camps.column("household"), camps.column("site"))
+  [household, site] = camps.columns(camp_headings)
   var by_household = Map<Text, Set<Text>>()
   for at, row in camps.rows {
     invariant every name: Text {
@@ -54,7 +56,7 @@ pub fn Camps.households_with_lost_camps(self, camps: Sheet, frame: Frame) -> Lis
     }
   }
 
-  household = camps.column("household")
+  [household, _] = camps.columns(camp_headings)
   var found = Set<Text>()
   for at, row in camps.rows {
     invariant every name: Text {

@@ -8,6 +8,8 @@ import ./frame { District, Frame }
 import ./places { Place, chosen_in, topped_up, topping_up_meets_quotas }
 import ./sheet { Sheet }
 
+pub const drawn_headings: [Text; 1] = ["site"]
+
 pub type Drawn { pub readonly sites: Set<Text> }
 
 // Fails unless the plan could draw just these sites.
@@ -18,7 +20,7 @@ pub fn Drawn.read(sheet: Sheet, frame: Frame) -> Drawn {
       and every site in result.sites { frame.district_by_site.has(site) }
   }
 
-  column = sheet.column("site")
+  [column] = sheet.columns(drawn_headings)
   var sites = Set<Text>()
   for row in sheet.rows {
     site = sheet.name(row, column)

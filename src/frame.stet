@@ -4,6 +4,9 @@ import ./counting { count_each }
 import ./places { Place }
 import ./sheet { Row, Sheet }
 
+pub const plan_headings: [Text; 4] = ["stratum", "districts_drawn", "district", "sites_drawn"]
+pub const site_headings: [Text; 2] = ["site", "district"]
+
 pub data Stratum { name: Text, districts: Draw }
 pub data District { name: Text, sites: Draw, stratum: Stratum }
 
@@ -206,8 +209,7 @@ fn read_plan(plan: Sheet) -> Map<Text, PlanRow> {
     }
   }
 
-  (stratum, districts_drawn) = (plan.column("stratum"), plan.column("districts_drawn"))
-  (district, sites_drawn) = (plan.column("district"), plan.column("sites_drawn"))
+  [stratum, districts_drawn, district, sites_drawn] = plan.columns(plan_headings)
   var planned = Map<Text, PlanRow>(), first_in_stratum = Map<Text, PlanRow>()
   for done, row in plan.rows {
     invariant planned.size == done
@@ -259,7 +261,7 @@ fn read_sites(sites: Sheet, planned: Map<Text, PlanRow>) -> Map<Text, Text> {
     every _, district in result { planned.has(district) }
   }
 
-  (site_column, district_column) = (sites.column("site"), sites.column("district"))
+  [site_column, district_column] = sites.columns(site_headings)
   var district_by_site = Map<Text, Text>()
   for row in sites.rows {
     (site, district) = (sites.name(row, site_column), sites.name(row, district_column))

@@ -1,6 +1,9 @@
 // Who was interviewed where, and the livestock that they reported.
 import ./kinds { Kinds }
-import ./sheet { Sheet }
+import ./sheet { Columns, Sheet }
+
+// The other headings are kinds of livestock, or are ignored.
+const interview_headings: [Text; 2] = ["household", "site"]
 
 pub data Interview { line: Size, household: Text, site: Text, herd: List<Size> }
 
@@ -8,12 +11,17 @@ pub type Interviews { pub readonly livestock: Kinds, pub readonly all: List<Inte
   // A herd has a count for each kind of livestock.
   claim every interview in @all { interview.herd.size == @livestock.names.size }
 
+// Returns the columns that `Interviews.read` will use.
+pub fn interview_columns(named: Kinds?) -> Columns {
+  Columns { needed: interview_headings + (named?.names else []), uses_others: named is none }
+}
+
 // Unless the kinds of livestock are `named`, every column besides the household and the site is
 // one.
 pub fn Interviews.read(sheet: Sheet, named: Kinds? = none) -> Interviews {
   claim if succeeds { result.matches(sheet, named) }
 
-  (household, site) = (sheet.column("household"), sheet.column("site"))
+  [household, site] = sheet.columns(interview_headings)
   livestock = named else other_columns(sheet)
   herd_columns = livestock.names.map(kind => sheet.column(kind))
   all = sheet.rows.map(row => Interview {
@@ -44,9 +52,9 @@ fn other_columns(sheet: Sheet) -> Kinds {
     }
   }
 
-  Kinds(sheet.headings.filter(heading => not ["", "household", "site"].has(heading))) catch e {
-    fail sheet.error(sheet.header_line, e.problem)
-  }
+  others =
+    sheet.headings.filter(heading => not heading.is_empty() and not interview_headings.has(heading))
+  Kinds(others) catch e { fail sheet.error(sheet.header_line, e.problem) }
 }
 
 // Whether there's one interview for each row, as that row says, and a kind of livestock for each

@@ -1,7 +1,11 @@
 import cli
 import io
 import system
+import ./camps { camp_headings }
+import ./drawn { drawn_headings }
 import ./errors { estimates_of }
+import ./frame { plan_headings, site_headings }
+import ./interviews { interview_columns }
 import ./kinds { BadKind, Kinds }
 import ./report
 import ./sheet { BadInput, Columns, Sheet }
@@ -32,8 +36,8 @@ const needs_a_look: u8 = 1
 const bad_input: u8 = 2
 const output_lost: u8 = 3
 
-fn read_sheet(file: cli.File, needed: [Text], uses_others: Bool = false) -> Sheet {
-  Sheet.parse(file.text(), io.read_text(file.path()), Columns { needed, uses_others })
+fn read_sheet(file: cli.File, columns: Columns) -> Sheet {
+  Sheet.parse(file.text(), io.read_text(file.path()), columns)
 }
 
 // Also returns the warnings about the files, so that their sheets, which are large, needn't be
@@ -41,15 +45,11 @@ fn read_sheet(file: cli.File, needed: [Text], uses_others: Bool = false) -> Shee
 fn read_survey(options: Options) -> (Survey, List<Text>) {
   livestock = options.livestock.map(list => Kinds.parse(list))
   sheets = Sheets {
-    plan: read_sheet(options.plan, ["stratum", "districts_drawn", "district", "sites_drawn"]),
-    sites: read_sheet(options.sites, ["site", "district"]),
-    camps: read_sheet(options.camps, ["household", "site"]),
-    interviews: read_sheet(
-      options.interviews,
-      ["household", "site"] + (livestock?.names else []),
-      uses_others: livestock is none,
-    ),
-    drawn: options.drawn.map(file => read_sheet(file, ["site"])),
+    plan: read_sheet(options.plan, Columns { needed: plan_headings }),
+    sites: read_sheet(options.sites, Columns { needed: site_headings }),
+    camps: read_sheet(options.camps, Columns { needed: camp_headings }),
+    interviews: read_sheet(options.interviews, interview_columns(livestock)),
+    drawn: options.drawn.map(file => read_sheet(file, Columns { needed: copy drawn_headings })),
   }
 
   var survey = Survey.read(sheets, livestock)

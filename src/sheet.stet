@@ -22,7 +22,7 @@ pub type Sheet {
   pub readonly joined_row_lines: List<Size>,
 }
 
-// Fails if the file can't be split into cells. A missing heading is left for `column` to refuse,
+// Fails if the file can't be split into cells. A missing heading is left for `columns` to refuse,
 // because a fault in splitting any of the files is reported before one in what they say.
 pub fn Sheet.parse(file: Str, text: Str, columns: Columns) -> Sheet {
   match take choose_reading(text, columns) {
@@ -55,6 +55,17 @@ pub fn Sheet.error(self, line: Size, problem: Str) -> BadInput {
 pub fn Sheet.column(self, heading: Str) -> Size {
   @headings.find_where(each => each == heading)
     else fail @error(@header_line, "there's no column called {heading}")
+}
+
+// Returns each heading's column, or fails at the first that's missing.
+pub fn Sheet.columns<n>(self, headings: [Text; n]) -> [Size; n] {
+  claim if succeeds {
+    every at, heading in headings { @headings.find_where(each => each == heading) == result[at] }
+  }
+
+  var columns: [Size; n] = [0; n]
+  for at, heading in headings { columns[at] = @column(heading) }
+  columns
 }
 
 // Returns a cell that names something, and so can't be blank.
