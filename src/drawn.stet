@@ -4,7 +4,7 @@ part proofs/drawn
 import ./camps { one_for_each_site }
 import ./counting { count_each }
 import ./fieldwork { Sample }
-import ./frame { District, Frame }
+import ./frame { Frame }
 import ./places { Place, chosen_in, topped_up, topping_up_meets_quotas }
 import ./sheet { Sheet }
 
@@ -66,8 +66,8 @@ fn problem_with(sites: Set<Text>, frame: Frame) -> Text? {
   }
 
   // A district that draws no sites may have been drawn, though nothing shows it.
-  shown = count_by_stratum(frame, district => (site_counts.get(district.name) else 0) > 0)
-  hidden = count_by_stratum(frame, district => district.sites.drawn == 0)
+  shown = frame.count_by_stratum(district => (site_counts.get(district.name) else 0) > 0)
+  hidden = frame.count_by_stratum(district => district.sites.drawn == 0)
   prove every stratum: Text {
     (shown.get(stratum) else 0) == shown_in(frame, sites.keys(), stratum)
   }
@@ -83,17 +83,4 @@ fn problem_with(sites: Set<Text>, frame: Frame) -> Text? {
   }
 
   none
-}
-
-fn count_by_stratum(frame: Frame, counts: pure fn(District) -> Bool) -> Map<Text, Size> {
-  claim every stratum: Text {
-    (result.get(stratum) else 0) == frame.districts.values()
-      .count(district => district.stratum.name == stratum and counts(district))
-  }
-
-  count_each(
-    frame.districts.values()
-      .filter(district => counts(district))
-      .map(district => district.stratum.name)
-  )
 }

@@ -153,6 +153,38 @@ pub fn Frame.strata(self) -> List<Text> {
   Set.of(@districts.values().map(district => district.stratum.name)).keys()
 }
 
+// Returns how many such districts each stratum has, if it has any.
+pub fn Frame.count_by_stratum(self, is_wanted: pure fn(District) -> Bool) -> Map<Text, Size> {
+  claim every stratum: Text {
+    (result.get(stratum) else 0) == @districts.values()
+      .count(district => district.stratum.name == stratum and is_wanted(district))
+  }
+
+  count_each(
+    @districts.values()
+      .filter(district => is_wanted(district))
+      .map(district => district.stratum.name)
+  )
+}
+
+// Returns the strata that have `at_least` such districts, in the plan's order.
+pub fn Frame.strata_having(
+  self,
+  at_least: Size,
+  is_wanted: pure fn(District) -> Bool,
+) -> List<Text> {
+  require at_least > 0
+  claim every stratum: Text {
+    result.has(stratum)
+      == (@districts.values()
+          .count(district => district.stratum.name == stratum and is_wanted(district))
+        >= at_least)
+  }
+
+  counts = @count_by_stratum(is_wanted)
+  @strata().filter(stratum => (counts.get(stratum) else 0) >= at_least)
+}
+
 pub fn Frame.has_stratum(self, name: Str) -> Bool {
   @districts.any((_, district) => district.stratum.name == name)
 }

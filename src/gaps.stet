@@ -1,7 +1,7 @@
 // Places that a survey misses altogether, so that its totals leave out everyone who stays there.
 import ./fieldwork { Sample, sample_around_follows }
 import ./flags { has_room }
-import ./frame { District, Frame }
+import ./frame { Frame }
 import ./interviews { Interview }
 import ./places { Place, chosen_in }
 
@@ -27,10 +27,12 @@ pub fn strata_with_no_interview(frame: Frame, interviews: [Interview]) -> List<T
       == any interview in interviews { frame.district_of(interview.site)?.stratum.name == name }
   }
 
-  strata_having(
-    frame,
-    district => district.stratum.districts.drawn > 0 and district.sites.drawn > 0,
-  ).filter(stratum => not visited.has(stratum))
+  frame
+    .strata_having(
+      at_least: 1,
+      district => district.stratum.districts.drawn > 0 and district.sites.drawn > 0,
+    )
+    .filter(stratum => not visited.has(stratum))
 }
 
 // Returns the strata that have sites and draw no districts.
@@ -43,8 +45,8 @@ pub fn undrawn_strata(frame: Frame) -> List<Text> {
     }
   }
 
-  strata_having(
-    frame,
+  frame.strata_having(
+    at_least: 1,
     district => district.sites.size > 0 and district.stratum.districts.drawn == 0,
   )
 }
@@ -64,23 +66,6 @@ pub fn undrawn_districts(frame: Frame) -> List<Text> {
       district.stratum.districts.drawn > 0 and district.sites.size > 0 and district.sites.drawn == 0
     })
     .map(district => district.name)
-}
-
-// Returns the strata that have such a district, in the plan's order.
-fn strata_having(frame: Frame, is_wanted: pure fn(District) -> Bool) -> List<Text> {
-  claim every name: Text {
-    result.has(name) == any _, district in frame.districts {
-      district.stratum.name == name and is_wanted(district)
-    }
-  }
-
-  found = Set.of(
-    frame.districts.values()
-      .filter(district => is_wanted(district))
-      .map(district => district.stratum.name)
-  )
-
-  frame.strata().filter(stratum => found.has(stratum))
 }
 
 // The warning misses no site: unless its stratum or its district is named, some sample has it.

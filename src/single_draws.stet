@@ -2,7 +2,6 @@
 // sample can show how those sites vary together, which makes the variances too high on average.
 part proofs/single_draws
 
-import ./counting { count_each }
 import ./fieldwork { Sample, sample_around, sample_around_follows }
 import ./flags { has_room }
 import ./frame { District, Frame }
@@ -13,20 +12,10 @@ import ./places { Place, chosen_in }
 pub fn single_draw_strata(frame: Frame) -> List<Text> {
   claim every name: Text { result.has(name) == (rivals_in(frame, name) >= 2) }
 
-  districts = frame.districts.values()
-  rivals = count_each(
-    districts
-      .filter(district => district.stratum.districts.drawn == 1 and district.sites.drawn > 0)
-      .map(district => district.stratum.name)
+  frame.strata_having(
+    at_least: 2,
+    district => district.stratum.districts.drawn == 1 and district.sites.drawn > 0,
   )
-
-  prove every name: Text { (rivals.get(name) else 0) == rivals_in(frame, name) }
-  strata = frame.strata()
-  prove every name: Text {
-    if rivals_in(frame, name) > 0 { strata.has(name) }
-  }
-
-  strata.filter(stratum => (rivals.get(stratum) else 0) >= 2)
 }
 
 // Returns the districts that can be drawn, and draw one site of two or more.
