@@ -3,7 +3,7 @@ import ./fieldwork { Sample, sample_around_follows }
 import ./flags { has_room }
 import ./frame { Frame }
 import ./interviews { Interview }
-import ./places { Place, chosen_in }
+import ./places { two_chosen }
 
 // Returns the strata where the plan can draw a site, but no interview was held.
 pub fn strata_with_no_interview(frame: Frame, interviews: [Interview]) -> List<Text> {
@@ -81,18 +81,10 @@ pub proof fn no_site_is_out_of_reach_unnoticed(frame: Frame, site: Text) {
     prove every _, district in frame.districts {
       has_room(frame, district, [home.name], [site])
     } by {
-      one_chosen(frame.site_places(), district.name, site)
-      one_chosen(frame.district_places(), district.stratum.name, home.name)
+      two_chosen(frame.site_places(), district.name, site, site)
+      two_chosen(frame.district_places(), district.stratum.name, home.name, home.name)
     }
 
     sample_around_follows(frame, [home.name], [site])
   }
-}
-
-proof fn one_chosen(places: [Place], area: Text, name: Text) {
-  require places.all_distinct(place => place.name)
-  claim chosen_in(places, area, [name]) == if places.has(Place { name, area }) { 1 } else { 0 }
-  decreases places.size
-
-  if places.size > 0 { one_chosen(places[..places.size - 1], area, name) }
 }

@@ -5,7 +5,7 @@ part proofs/single_draws
 import ./fieldwork { Sample, sample_around, sample_around_follows }
 import ./flags { has_room }
 import ./frame { District, Frame }
-import ./places { Place, chosen_in }
+import ./places { chosen_in, two_chosen }
 
 // Returns the strata that draw one district, and have two or more that draw sites. They're in the
 // order of their first rows in the plan.

@@ -21,6 +21,17 @@ pub proof fn fewer_chosen(places: [Place], area: Text, fewer: [Text], more: [Tex
   claim chosen_in(places, area, fewer) <= chosen_in(places, area, more)
 }
 
+// The two names may be the same.
+pub proof fn two_chosen(places: [Place], area: Text, a: Text, b: Text) {
+  require places.all_distinct(place => place.name)
+  claim chosen_in(places, area, [a, b])
+    == (if places.has(Place { name: a, area }) { 1 } else { 0 })
+      + (if a != b and places.has(Place { name: b, area }) { 1 } else { 0 })
+  decreases places.size
+
+  if places.size > 0 { two_chosen(places[..places.size - 1], area, a, b) }
+}
+
 // Adds places to those chosen until each area has its quota, which `quotas` gives for each place.
 pub spec fn topped_up(places: [Place], quotas: [Int], chosen: [Text]) -> [Text] {
   opaque

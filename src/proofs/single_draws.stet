@@ -1,16 +1,6 @@
 // Two sites, and their districts, fit the plan unless a single draw has to choose between them.
 part of single_draws
 
-proof fn two_chosen(places: [Place], area: Text, a: Text, b: Text) {
-  require places.all_distinct(place => place.name)
-  claim chosen_in(places, area, [a, b])
-    == (if places.has(Place { name: a, area }) { 1 } else { 0 })
-      + (if a != b and places.has(Place { name: b, area }) { 1 } else { 0 })
-  decreases places.size
-
-  if places.size > 0 { two_chosen(places[..places.size - 1], area, a, b) }
-}
-
 proof fn two_sites_fit(frame: Frame, a: Text, b: Text, district: District) {
   require can_be_drawn(frame, a), can_be_drawn(frame, b)
   require frame.districts.get(district.name) == district
