@@ -66,13 +66,13 @@ fn Margin.new(total: Total, variance: Fraction) -> Margin {
   claim result.is_of(total, variance)
 
   zero = Fraction.whole(0)
-  weighted = total.estimate.times(Fraction.whole(100))
+  weighted = total.weighted.times(Fraction.whole(100))
   seen = total.sampled.mul_int(100)
   low = round_surd(weighted, Fraction.whole(-reach_in_hundredths), variance)
   Margin {
     standard_error: round_surd(zero, Fraction.whole(100), variance),
-    cv_percent: if total.estimate.sign() > 0 {
-      round_surd(zero, total.estimate.reciprocal().times(Fraction.whole(100 * 100)), variance)
+    cv_percent: if total.weighted.sign() > 0 {
+      round_surd(zero, total.weighted.reciprocal().times(Fraction.whole(100 * 100)), variance)
     } else {
       none
     },
@@ -87,7 +87,7 @@ spec data Whole { value: Int }
 // Whether each number is the nearest hundredth to the one that this total and variance give.
 spec fn Margin.is_of(self, total: Total, variance: Fraction) -> Bool {
   opaque
-  (Ratio { top, bottom }, radicand) = (ratio_of(total.estimate), ratio_of(variance))
+  (Ratio { top, bottom }, radicand) = (ratio_of(total.weighted), ratio_of(variance))
   (zero, weighted) = (Ratio { top: 0, bottom: 1 }, Ratio { top: 100 * top, bottom })
   error = Surd { base: zero, multiple: Ratio { top: 100, bottom: 1 }, radicand }
   percent = Surd { base: zero, multiple: Ratio { top: 10_000 * bottom, bottom: top }, radicand }

@@ -7,9 +7,9 @@ import ./fraction { Fraction }
 import ./survey { Survey }
 import ./warnings { interview_warning }
 
-const chance_places = 10
-const weight_places = 6
-const total_places = 2
+const chance_decimals = 10
+const weight_decimals = 6
+const total_decimals = 2
 const error_headings: List<Text> = ["variance", "standard_error", "cv_percent", "low_95", "high_95"]
 
 // A table's headings, and then its rows.
@@ -46,8 +46,8 @@ fn weight_rows(survey: Survey) -> Rows {
         "counted",
         weighting.chance.exact_text(),
         weighting.weight.exact_text(),
-        weighting.chance.to_fixed(chance_places),
-        weighting.weight.to_fixed(weight_places),
+        weighting.chance.to_fixed(chance_decimals),
+        weighting.weight.to_fixed(weight_decimals),
       ]
       :repeat(_) => ["repeat", "", "", "", ""]
       :flagged(_) => ["flagged", "", "", "", ""]
@@ -85,7 +85,7 @@ fn total_rows(estimates: [Estimate]) -> Rows {
 
 fn total_row(estimate: Estimate) -> List<Text> {
   total = estimate.total
-  cells: List<Text> = [total.quantity, "{total.sampled}", total.estimate.to_fixed(total_places)]
+  cells: List<Text> = [total.quantity, "{total.sampled}", total.weighted.to_fixed(total_decimals)]
   if estimate.errors is some(errors) { cells + error_cells(errors) } else { cells }
 }
 

@@ -1,4 +1,4 @@
-// Estimates for the whole population, which are exact until they're printed.
+// Totals for the whole population, which are exact until they're printed.
 part proofs/totals
 
 import big { Integer }
@@ -7,8 +7,8 @@ import ./survey { Survey }
 import ./weights { Outcome }
 
 // `amounts` has what each interview adds, which is 0 unless it's counted and the totals are about
-// its household. `sampled` is their plain sum, and `estimate` is the weighted one.
-pub data Total { quantity: Text, amounts: List<Size>, sampled: Integer, estimate: Fraction }
+// its household. `sampled` is their plain sum, and `weighted` gives each its weight.
+pub data Total { quantity: Text, amounts: List<Size>, sampled: Integer, weighted: Fraction }
 
 // Returns the number of households, and then the total of each kind of livestock.
 pub fn totals(survey: Survey) -> List<Total> {
@@ -47,8 +47,8 @@ fn Total.new(quantity: Str, survey: Survey, reported: [Size]) -> Total {
     sampled = sampled.add_int(amount)
   }
 
-  estimate = weighted_sum(survey.outcomes, amounts)
-  Total { quantity, amounts, sampled, estimate }
+  weighted = weighted_sum(survey.outcomes, amounts)
+  Total { quantity, amounts, sampled, weighted }
 }
 
 // Adds up each counted interview's amount times its weight.
@@ -86,7 +86,7 @@ spec fn Total.is_of(self, quantity: Str, survey: Survey, reported: [Size]) -> Bo
       }
     }
     and @sampled.value() == counted_sum(outcomes, @amounts)
-    and @estimate.equals(sum_top(outcomes, @amounts), sum_bottom(outcomes))
+    and @weighted.equals(sum_top(outcomes, @amounts), sum_bottom(outcomes))
 }
 
 spec fn counted_sum(outcomes: [Outcome], amounts: [Size]) -> Int {

@@ -5,7 +5,7 @@ fn totals_of(rows: Str) -> List<Text> {
   files: [Text; 4] = ["N,1,A,2", "a1,A a2,A a3,A a4,A", "bat,a1 bat,a2 dorj,a2", rows]
   survey = Survey.read(sheets_of(files, "sheep,yaks"))
   totals(survey)
-    .map(total => "{total.quantity} {total.sampled} {total.estimate.reduced().exact_text()}")
+    .map(total => "{total.quantity} {total.sampled} {total.weighted.reduced().exact_text()}")
 }
 
 test "each kind of livestock is weighted" {

@@ -39,8 +39,8 @@ test "averaged over every sample, the totals are the true ones" (seed: u64) {
     survey = country.survey(country.visits(sample))
     estimates = totals(survey)
     households =
-      households.plus(estimates[0].estimate.times(Fraction.whole(sample.share))).reduced()
-    sheep = sheep.plus(estimates[1].estimate.times(Fraction.whole(sample.share))).reduced()
+      households.plus(estimates[0].weighted.times(Fraction.whole(sample.share))).reduced()
+    sheep = sheep.plus(estimates[1].weighted.times(Fraction.whole(sample.share))).reduced()
   }
 
   whole = samples.sum(sample => sample.share)

@@ -59,7 +59,7 @@ test "a stratum has the whole survey's rows and warnings, and the sums of its co
       }
 
       expect total.sampled.to_int() == counted.sum(household => household.amount(at))
-      expect total.estimate.reduced().exact_text() == weighted.exact()
+      expect total.weighted.reduced().exact_text() == weighted.exact()
       expect exact_variance(province, total).reduced() == variance_by_pairs(samples, counted, at)
     }
   }
@@ -83,7 +83,7 @@ test "averaged over every sample, a stratum's totals and variances are fair to a
     var average = Fraction.whole(0)
     for at, survey in surveys {
       chance = ratio(samples[at].share, whole)
-      average = average.plus(totals(survey)[total].estimate.times(chance)).reduced()
+      average = average.plus(totals(survey)[total].weighted.times(chance)).reduced()
     }
 
     expect average == Fraction.whole(campers.sum(household => household.amount(total)))

@@ -53,7 +53,7 @@ pub fn check_average_variances(samples: [Sample], surveys: [Survey], reachable: 
     var excess = Fraction.whole(0)
     for at, survey in surveys {
       found = totals(survey)[total]
-      error = found.estimate.minus(truth)
+      error = found.weighted.minus(truth)
       difference = exact_variance(survey, found).minus(error.times(error))
       excess = excess.plus(difference.times(ratio(samples[at].share, whole))).reduced()
     }
