@@ -3,7 +3,7 @@
 // The chances of the camps can't be added up, since one sample may include several of them. Nor are
 // they independent, since a place that's drawn leaves less room for the others. So this works out
 // the chance of missing them all.
-part samples, proofs/chance
+part chance_formula, proofs/chance
 
 import big { Integer }
 import ./fraction { Fraction }
