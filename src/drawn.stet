@@ -3,9 +3,9 @@ part proofs/drawn
 
 import ./camps { one_for_each_site }
 import ./counting { count_each }
-import ./fieldwork { Sample }
 import ./frame { Frame }
 import ./places { Place, chosen_in, topped_up, topping_up_meets_quotas }
+import ./samples { Sample, is_sample }
 import ./sheet { Sheet }
 
 pub const drawn_headings: [Text; 1] = ["site"]
@@ -39,11 +39,6 @@ pub fn Drawn.read(sheet: Sheet, frame: Frame) -> Drawn {
 pub spec fn Drawn.matches(self, sheet: Sheet) -> Bool {
   @sites.size == sheet.rows.size
     and every at, site in @sites.keys() { sheet.says(sheet.rows[at], "site", site) }
-}
-
-// Whether these are just the sites of a sample that the plan could draw.
-pub spec fn is_sample(frame: Frame, sites: [Text]) -> Bool {
-  any sample: Sample { sample.follows(frame) and sample.sites == sites }
 }
 
 fn problem_with(sites: Set<Text>, frame: Frame) -> Text? {

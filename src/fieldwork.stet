@@ -1,33 +1,14 @@
-// What it means for the plan to produce an interview, and the harms that flags must never do.
-// A sample is defined without regard to how flags are decided. None of this runs.
+// The harms that flags must never do, in terms of the samples that the plan could draw. None of
+// this runs.
 part proofs/fieldwork
 
 import ./camps { Camps }
-import ./drawn { Drawn, is_sample }
+import ./drawn { Drawn }
 import ./flags { fits_plan, has_room, is_possible_alone, visited_districts, visited_sites }
 import ./frame { District, Frame }
 import ./interviews { Interview }
-import ./places { chosen_in, fewer_chosen, topped_up, topping_up_meets_quotas }
-
-// The names of the places that are drawn.
-pub spec data Sample { districts: List<Text>, sites: List<Text> }
-
-// Whether the plan could draw this sample.
-pub spec fn Sample.follows(self, frame: Frame) -> Bool {
-  every name, district in frame.districts {
-    chosen_in(frame.district_places(), district.stratum.name, @districts)
-        == district.stratum.districts.drawn
-      and chosen_in(frame.site_places(), name, @sites)
-        == if @districts.has(name) { district.sites.drawn } else { 0 }
-  }
-}
-
-// Whether the sample has the interview's site, and the household could be found there.
-pub spec fn Sample.produces(self, frame: Frame, camps: Camps, interview: Interview) -> Bool {
-  frame.district_by_site.has(interview.site)
-    and @sites.has(interview.site)
-    and camps.has(interview.household, interview.site)
-}
+import ./places { chosen_in, fewer_chosen }
+import ./samples { Sample, is_sample, sample_around, sample_around_follows }
 
 // Interviews that one sample could have produced are never flagged.
 pub proof fn sound_survey_has_no_flags(

@@ -1,9 +1,9 @@
 // Places that a survey misses altogether, so that its totals leave out everyone who stays there.
-import ./fieldwork { Sample, sample_around_follows }
 import ./flags { has_room }
 import ./frame { Frame }
 import ./interviews { Interview }
 import ./places { two_chosen }
+import ./samples { Sample, sample_around_follows }
 
 // Returns the strata where the plan can draw a site, but no interview was held.
 pub fn strata_with_no_interview(frame: Frame, interviews: [Interview]) -> List<Text> {

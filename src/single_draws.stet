@@ -2,10 +2,10 @@
 // sample can show how those sites vary together, which makes the variances too high on average.
 part proofs/single_draws
 
-import ./fieldwork { Sample, sample_around, sample_around_follows }
 import ./flags { has_room }
 import ./frame { District, Frame }
 import ./places { chosen_in, two_chosen }
+import ./samples { Sample, sample_around_follows }
 
 // Returns the strata that draw one district, and have two or more that draw sites. They're in the
 // order of their first rows in the plan.

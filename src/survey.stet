@@ -1,11 +1,12 @@
 // Takes the input files through to an outcome for each interview.
 import ./camps { Camps }
-import ./drawn { Drawn, drawn_sites_are_drawable, is_sample }
+import ./drawn { Drawn, drawn_sites_are_drawable }
 import ./fieldwork { drawn_share_a_sample, sound_survey_has_no_flags, unflagged_share_a_sample }
 import ./flags { fits_plan, flag_given_drawn, flag_interviews, is_possible_alone }
 import ./frame { Frame }
 import ./interviews { Interviews }
 import ./kinds { Kinds }
+import ./samples { Sample, is_sample }
 import ./sheet { Sheet, as_cell }
 import ./weights { Outcome, is_chance_of, weigh }
 
@@ -30,7 +31,7 @@ pub type Survey {
     }
   }
   // Without the drawn sites, nothing is flagged if the plan could have produced it all.
-  claim every sample: fieldwork.Sample {
+  claim every sample: Sample {
     if @drawn is none
         and sample.follows(@frame)
         and every interview in @interviews.all { sample.produces(@frame, @camps, interview) } {
@@ -45,7 +46,7 @@ pub type Survey {
     }
   }
   // The plan could have produced all that isn't flagged.
-  claim any sample: fieldwork.Sample {
+  claim any sample: Sample {
     sample.follows(@frame) and every at, interview in @interviews.all {
       @outcomes[at] is :flagged(_) or sample.produces(@frame, @camps, interview)
     }
@@ -99,7 +100,7 @@ pub fn Survey.read(sheets: Sheets, livestock: Kinds? = none) -> Survey {
     unflagged_share_a_sample(frame, camps, interviews.all)
   }
 
-  prove every sample: fieldwork.Sample {
+  prove every sample: Sample {
     if sample.follows(frame)
         and every interview in interviews.all { sample.produces(frame, camps, interview) } {
       every interview in interviews.all { fits_plan(frame, camps, interviews.all, interview) }
