@@ -1,8 +1,9 @@
-// Counts of the possible samples, which say what a chance should be. None of this runs.
+// The formula that says what a chance should be. None of this runs.
 //
 // Picture the sites being drawn beforehand in every district that the household uses, whether or
 // not the district is then drawn. That changes nobody's chance, and it makes all samples equally
 // likely, even if the districts differ in size. A chance is then one count divided by another.
+// The samples that are counted here are those pictured ones. Real ones may not be equally likely.
 part of chance
 
 // The ways to choose `drawn` of `size` places. The last place is either chosen or not.
@@ -52,7 +53,7 @@ spec fn stratum_misses(stratum: StratumCamps) -> Int {
   district_misses(stratum.used, stratum.districts.size - stratum.used.size, stratum.districts.drawn)
 }
 
-// The number of possible samples.
+// The number of pictured samples.
 pub spec fn all_samples(strata: [StratumCamps]) -> Int {
   claim result > 0
 
@@ -60,7 +61,7 @@ pub spec fn all_samples(strata: [StratumCamps]) -> Int {
   all_samples(strata[..strata.size - 1]) * stratum_samples(last)
 }
 
-// The number of samples that include none of the household's camps.
+// The number of them that include none of the household's camps.
 pub spec fn missing_samples(strata: [StratumCamps]) -> Int {
   claim result >= 0
 

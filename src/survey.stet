@@ -22,12 +22,22 @@ pub type Survey {
 }
   claim @outcomes.size == @interviews.all.size
   claim if @drawn is some(drawn) { is_sample(@frame, drawn.sites.keys()) }
-  // The flags follow their rule.
+  // The flags follow their rule, which asks whether the plan could draw the site even if it was
+  // drawn.
   claim every at, interview in @interviews.all {
     (@outcomes[at] is not :flagged(_)) == match @drawn {
       none => fits_plan(@frame, @camps, @interviews.all, interview)
       some(drawn) =>
         is_possible_alone(@frame, @camps, interview) and drawn.sites.has(interview.site)
+    }
+  }
+  // With the drawn sites, just the strays are flagged, whatever the other interviews are. Unlike
+  // the rule above, this doesn't consult the plan, so it adds that the plan never rules out a drawn
+  // site.
+  claim if @drawn is some(drawn) {
+    every at, interview in @interviews.all {
+      (@outcomes[at] is not :flagged(_))
+        == (drawn.sites.has(interview.site) and @camps.has(interview.household, interview.site))
     }
   }
   // Without the drawn sites, nothing is flagged if the plan could have produced it all.
@@ -36,13 +46,6 @@ pub type Survey {
         and sample.follows(@frame)
         and every interview in @interviews.all { sample.produces(@frame, @camps, interview) } {
       every outcome in @outcomes { outcome is not :flagged(_) }
-    }
-  }
-  // With them, just the strays are flagged, whatever the other interviews are.
-  claim if @drawn is some(drawn) {
-    every at, interview in @interviews.all {
-      (@outcomes[at] is not :flagged(_))
-        == (drawn.sites.has(interview.site) and @camps.has(interview.household, interview.site))
     }
   }
   // The plan could have produced all that isn't flagged.

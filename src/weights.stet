@@ -74,7 +74,8 @@ pub fn weigh(frame: Frame, camps: Camps, interviews: [Interview], flags: [Flag?]
   outcomes
 }
 
-// Whether this is the share of the possible samples that include any of the household's camps.
+// Whether this is the chance that the plan draws any of the household's camps, by the formula in
+// chance_formula.stet.
 pub spec fn is_chance_of(chance: Fraction, household: Str, frame: Frame, camps: Camps) -> Bool {
   opaque
   any strata: List<StratumCamps> {

@@ -8,7 +8,7 @@ import ../totals { totals }
 import ./arithmetic { Ratio }
 import ./countries { Country, Visit, share_reaching }
 
-test "every sample is accepted, and each chance is the share that reach the household" (seed: u64) {
+test "every sample is accepted, and each chance is that of reaching the household" (seed: u64) {
   var rng = random.new(seed)
   country = Country(edit rng)
   samples = country.samples()

@@ -70,7 +70,7 @@ pub fn check_average_variances(samples: [Sample], surveys: [Survey], reachable: 
   }
 }
 
-test "a joint chance is the share of the samples that reach both households" (seed: u64) {
+test "a joint chance is that of drawing a sample that reaches both households" (seed: u64) {
   var rng = random.new(seed)
   country = Country(edit rng)
   (samples, survey) = (country.samples(), country.survey([]))

@@ -1,4 +1,4 @@
-// Lemmas that tie the chances to the counts of samples.
+// Lemmas that tie the chances to the counts in chance_formula.stet.
 part of chance
 
 // Any one place is chosen in `drawn / size` of the choices, and left out of the others.
@@ -14,7 +14,7 @@ proof fn share_of_choices(size: Int, drawn: Int) {
   }
 }
 
-// Whether `top / bottom` is the share of samples that miss, in the terms of `district_misses`.
+// Whether `top / bottom` is the chance of a miss, in the terms of `district_misses`.
 spec fn is_miss_chance(
   top: Int,
   bottom: Int,
