@@ -96,8 +96,6 @@ proof fn planned_counts_make_a_sample(frame: Frame, sites: [Text]) {
 
   prove every _, district in frame.districts {
     chosen_in(places, district.stratum.name, districts) == district.stratum.districts.drawn
-  } by {
-    cases any place in places { place.area == district.stratum.name }
   }
 
   prove Sample { districts, sites }.follows(frame)
