@@ -18,9 +18,9 @@
 - A row is skipped if all of its cells are blank under the file's own separator, even above the headings. A file of one column is read by the first of comma, semicolon, bar and tab that fits it. That's usually the comma, and then a row of `,,` is skipped, but a row of `;;` is read as a name.
 - No two columns can share a heading, even if they're ignored.
 - `--livestock` is split at every comma, so it can't name a heading that has one.
-- With `--stratum`, any camp on that stratum's list of sites brings a household in, even one that the plan can't draw. A flagged interview there doesn't. Repeats and flagged interviews that were held elsewhere aren't listed, even for a household that camps there.
+- With `--stratum`, any camp on that stratum's list of sites brings a household in, even one that the plan can't draw. A flagged interview there doesn't.
 - `--stratum` is checked after the files, so a fault in a file is reported first.
-- The drawn sites are refused unless the plan could draw them. Only the first fault is reported: a site's, then a district's, then a stratum's.
+- Only the first fault in the drawn sites is reported: a site's, then a district's, then a stratum's.
 - A count is a whole number from 0 to 2^56. A blank count is refused, and never taken for 0.
 - A plan that draws more districts or sites than there are is refused. It may draw none, and a district with no sites still takes part in its stratum's draw.
 - A site that's listed twice, or whose district isn't in the plan, is refused. A camp that's listed twice for a household counts once.
