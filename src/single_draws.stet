@@ -20,9 +20,10 @@ pub fn single_draw_strata(frame: Frame) -> List<Text> {
 
 // Returns the districts that can be drawn, and draw one site of two or more.
 pub fn single_draw_districts(frame: Frame) -> List<Text> {
-  claim every name, district in frame.districts {
+  claim every name: Text {
     result.has(name)
-      == (district.stratum.districts.drawn > 0
+      == (frame.districts.get(name) is some(district)
+        and district.stratum.districts.drawn > 0
         and district.sites.drawn == 1
         and district.sites.size > 1)
   }
